@@ -1,0 +1,47 @@
+// The list of depots: which trades each one offers, and how many customers it can take.
+import unicode
+import ./sheet
+import ./trades { Trade }
+
+// A depot's name, spelled as in its first row in the list.
+pub type Depot = Text
+
+// The most customers that a depot can take in one trade.
+pub type Capacity = unlimited | at_most(Size)
+
+// The depots that offer one trade.
+pub type Offers = Map<Depot, Capacity>
+
+pub type Depots { by_name_key: Map<Text, Depot>, by_trade: Map<Trade, Offers> }
+
+// Each row has a depot and one of its trades. A row with no trade declares a depot that's closing.
+pub fn read(text: Str) -> Depots {
+  var depots = Depots { by_name_key: Map(), by_trade: Map() }
+  sheet.each_row(text, ["depot", "trade", "capacity"], row => depots.add(row))
+  depots
+}
+
+fn Depots.add(edit self, row: sheet.Row) {
+  name = row.required("depot")
+  depot = copy @by_name_key.get_or_insert(unicode.name_key(name), name)
+  trade_name = row.optional("trade") else {
+    if row.optional("capacity") is none { return }
+    fail row.mistake("there's a capacity, but the trade is blank")
+  }
+
+  trade = Trade.read(trade_name) else fail row.mistake(trades.describe_unknown(trade_name))
+  edit offers = @by_trade.get_or_insert(trade, Map())
+  if offers.has(depot) { fail row.mistake("{depot} is listed twice for {trade}") }
+  offers[depot] = read_capacity(row)
+}
+
+fn read_capacity(row: sheet.Row) -> Capacity {
+  cell = row.optional("capacity") else return :unlimited
+  if cell.to_int() is some(number) and Size.of(number) is some(limit) { return :at_most(limit) }
+  fail row.mistake("the capacity is \"{cell}\", but has to be a number of customers, or blank")
+}
+
+// Finds a depot by its name, in upper or lower case.
+pub fn Depots.find(self, name: Str) -> Depot? { @by_name_key.get(unicode.name_key(name)) }
+
+pub fn Depots.offers(self, trade: Trade) -> Offers { @by_trade.get(trade) else Map() }
