@@ -1,0 +1,28 @@
+const header = "customer,trade,postal_code,latitude,longitude,contract\n"
+
+test "a customer has a row for each trade, and may lack a postal code" {
+  location = Point { x: -712_500_000, y: 425_000_000 }
+  expect read("{header}c1,heating,k1a,42.5,-71.25,Yes\nc1,plumbing,,\"42,5\",-71.25,0\n") == [
+    Customer { id: "c1", trade: :heating, code: "K1A", location, has_contract: true },
+    Customer { id: "c1", trade: :plumbing, code: none, location, has_contract: false },
+  ]
+}
+
+fn mistake_in(rows: Str) -> Text {
+  _ = read("{header}{rows}") catch e { return e.message }
+  "none"
+}
+
+expect mistake_in("c,heating,1,0,0,no\nc,heating,2,0,0,no")
+  == "line 3: c is listed twice for heating"
+
+expect mistake_in("c,heating,1,0,0,") == "line 2: contract is blank"
+expect mistake_in("c,heating,1,0,0,soon").starts_with("line 2: contract is \"soon\"")
+expect mistake_in("c,roofs,1,0,0,no").starts_with("line 2: the trade is \"roofs\"")
+expect mistake_in("c,heating,1,,0,no") == "line 2: latitude is blank"
+expect mistake_in("c,heating,1,0,71W,no").starts_with("line 2: longitude is \"71W\"")
+
+test "a location has to be on Earth" {
+  latitude = each("90.1", "-91", "1e300", "nan", "inf")
+  expect mistake_in("c,heating,1,{latitude},0,no").starts_with("line 2: latitude")
+}

@@ -1,0 +1,48 @@
+// Postal codes, and which of them touch.
+import ./sheet
+
+// It's text and not a number, so leading zeros count.
+pub type PostalCode = Text
+
+// Returns the one spelling that's used for a code: capitals, with single spaces.
+pub fn normalize(written: Str) -> PostalCode { written.words().list().join(" ").upper_ascii() }
+
+pub type Neighbors { by_code: Map<PostalCode, List<PostalCode>> }
+
+pub fn Neighbors.new() -> Neighbors { Neighbors { by_code: Map() } }
+
+// Each row is a pair of codes that touch, in either order. A row with no neighbor declares an
+// island.
+pub fn read_neighbors(text: Str) -> Neighbors {
+  var neighbors = Neighbors()
+  sheet.each_row(text, ["postal_code", "neighbor"], row => {
+    code = normalize(row.required("postal_code"))
+    neighbors.join(code, normalize(row.optional("neighbor") else code))
+  })
+
+  neighbors
+}
+
+// Joining a code to itself only adds it to the list.
+pub fn Neighbors.join(edit self, first: Str, second: Str) {
+  for (code, other) in [(first, second), (second, first)] {
+    edit touching = @by_code.get_or_insert(code, [])
+    if other != code { touching.push_unique(other) }
+  }
+}
+
+pub fn Neighbors.codes(self) -> List<PostalCode> { @by_code.keys() }
+
+pub fn Neighbors.has(self, code: Str) -> Bool { @by_code.has(code) }
+
+// A code that isn't in the list touches nothing.
+pub fn Neighbors.touching(self, code: Str) -> [PostalCode] { @by_code.get(code) else [] }
+
+expect normalize(" sw1a  1aa") == "SW1A 1AA" and normalize("02134") == "02134"
+
+test "a pair counts both ways, however often it's listed" {
+  neighbors = read_neighbors("postal_code,neighbor\na,b\nB,A\nb,c\nc,c\nd,\n")
+  expect neighbors.codes() == ["A", "B", "C", "D"]
+  expect neighbors.touching("B") == ["A", "C"] and neighbors.touching("C") == ["B"]
+  expect neighbors.touching(each("D", "E")).is_empty()
+}
