@@ -1,0 +1,49 @@
+import ./samples { box, collection, feature }
+
+fn draw(features: [Text]) -> Drawing {
+  read(collection(features), depots.read("depot,trade,capacity\nA,heating,\nB,heating,\n"))
+}
+
+fn Drawing.depots_at(self, x: F64, y: F64, trade: Trade = :heating) -> List<Depot> {
+  location = Point.from_degrees(x, y) else panic("a test's point is on Earth")
+  @place(Customer { id: "c", trade, code: none, location, has_contract: false }, trade).today
+}
+
+test "a customer is served by each depot whose shape for that trade covers them" {
+  drawn = draw([
+    feature("b", "heating", "[{box(3, 0, 9, 2)}]"),
+    feature("A", "heating", "[{box(0, 0, 5, 2)}]"),
+    feature("A", "heating", "[{box(0, 0, 2, 2)}]"),
+    feature("B", "Plumbing", "[{box(0, 0, 2, 2)}]"),
+  ])
+  expect drawn.depots_at(1.0, 1.0) == ["A"]
+  expect drawn.depots_at(4.0, 1.0) == ["A", "B"]
+  expect drawn.depots_at(1.0, 4.0).is_empty()
+  expect drawn.depots_at(1.0, 1.0, :plumbing) == ["B"]
+  expect drawn.depots_at(1.0, 1.0, :electrical).is_empty()
+}
+
+test "a shape may have holes and several parts, and pins are skipped" {
+  parts = "[[{box(0, 0, 6, 6)},{box(2, 2, 4, 4)}],[[[10,0,5],[14,0,5],[10,4,5]]]]"
+  drawn = draw([feature("A", "heating", parts, "MultiPolygon"), feature("", "", "[3,3]", "Point")])
+  expect drawn.depots_at(each(1.0, 11.0), 1.0) == ["A"]
+  expect drawn.depots_at(3.0, 3.0).is_empty()
+}
+
+fn mistake_in(shape: Text) -> Text {
+  _ = draw([shape]) catch e { return e.message }
+  "none"
+}
+
+test "a mistake in a shape says where it is" {
+  square = "[{box(0, 0, 1, 1)}]"
+  expect mistake_in(feature("C", "heating", square))
+    == `"features[0].properties.depot": isn't in the list of depots`
+  expect mistake_in(feature("A", "roofs", square)).contains("properties.trade")
+  expect mistake_in(feature("A", "heating", box(0, 0, 1, 1), "LineString"))
+    .contains("geometry.type")
+  expect mistake_in(feature("A", "heating", "[]")).contains("geometry.coordinates")
+  expect mistake_in(feature("A", "heating", "[{box(1, 1, 1, 2)}]")).contains("three different")
+  expect mistake_in(feature("A", "heating", "[{box(0, 0, 1, 91)}]")).contains("coordinates[0][2]")
+  expect mistake_in(each("null", "\{}", "[")) != "none"
+}
