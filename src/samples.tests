@@ -1,4 +1,8 @@
 // Builds inputs for the tests.
+import ./customers { Customer }
+import ./depots { Capacity, Offers }
+import ./drawing { Placed }
+import ./geometry { Point }
 
 // A GeoJSON ring around the rectangle from (west, south) to (east, north).
 pub fn box(west: Int, south: Int, east: Int, north: Int) -> Text {
@@ -13,4 +17,18 @@ pub fn feature(depot: Str, trade: Str, coordinates: Str, kind: Str = "Polygon") 
 
 pub fn collection(features: [Text]) -> Text {
   "\{\"type\":\"FeatureCollection\",\"features\":[{features.join(",")}]}"
+}
+
+// A heating customer, with a letter in `today` for each depot that serves them.
+pub fn placed(today: Str, code: Text? = none, has_contract: Bool = false) -> Placed {
+  location = Point { x: 0, y: 0 }
+  Placed {
+    customer: Customer { id: "c", trade: :heating, code, location, has_contract },
+    today: today.char_list().map(letter => "{letter}"),
+  }
+}
+
+// A depot with no limit on its capacity for each letter.
+pub fn unlimited(names: Str) -> Offers {
+  Map.of(names.char_list(), letter => ("{letter}", Capacity.unlimited))
 }

@@ -1,0 +1,92 @@
+// The rules for one postal code in one trade. Each function takes that code's customers.
+import ./depots { Depot, Offers }
+import ./drawing { Placed }
+
+pub fn served_count(customers: [Placed], depot: Depot) -> Size {
+  customers.count(placed => placed.today.has(depot))
+}
+
+fn contract_count(customers: [Placed], depot: Depot) -> Size {
+  customers.count(placed => placed.customer.has_contract and placed.today.has(depot))
+}
+
+// Whether the depot serves every customer here that anyone serves.
+fn serves_all(customers: [Placed], depot: Depot) -> Bool {
+  customers.all(placed => placed.today.is_empty() or placed.today.has(depot))
+}
+
+// The depots that serve a customer here and offer the trade.
+fn contenders(customers: [Placed], offers: Offers) -> Set<Depot> {
+  claim every depot: Depot {
+    result.has(depot) == (offers.has(depot) and served_count(customers, depot) > 0)
+  }
+
+  var found = Set<Depot>()
+  for at, placed in customers {
+    invariant every depot: Depot {
+      found.has(depot) == (offers.has(depot) and served_count(customers[..at], depot) > 0)
+    }
+
+    found.extend(placed.today.filter(depot => offers.has(depot)))
+  }
+
+  found
+}
+
+// Returns the depot that serves the most customers here, of those that offer the trade. A tie goes
+// to the one with more customers under contract, and then to the first by name.
+pub fn winner(customers: [Placed], offers: Offers) -> Depot? {
+  claim if result is some(depot) { offers.has(depot) and served_count(customers, depot) > 0 }
+  claim every rival, _ in offers {
+    served_count(customers, rival)
+      <= if result is some(depot) { served_count(customers, depot) } else { 0 }
+  }
+
+  claim if result is some(depot) { is_lawful(customers, offers, depot) }
+
+  best = try contenders(customers, offers).keys().min_by(depot => {
+    (-served_count(customers, depot), -contract_count(customers, depot), depot[..])
+  })
+
+  prove every rival, _ in offers {
+    if all_belong_to(customers, rival) { all_belong_to(customers, best) }
+  } by {
+    only_all_can_match_all(customers, rival, best)
+  }
+
+  best
+}
+
+// The depot offers the trade. And if the customers all belong to a depot that offers it, then they
+// all belong to this one.
+pub spec fn is_lawful(customers: [Placed], offers: Offers, depot: Depot) -> Bool {
+  offers.has(depot) and every rival, _ in offers {
+    if all_belong_to(customers, rival) { all_belong_to(customers, depot) }
+  }
+}
+
+// A customer who's outside every shape belongs to nobody, and is left out.
+pub spec fn all_belong_to(customers: [Placed], depot: Depot) -> Bool {
+  every placed in customers { placed.today.is_empty() or placed.today.has(depot) }
+}
+
+// Whether the depot may be given this code.
+pub fn may_hold(customers: [Placed], offers: Offers, depot: Depot) -> Bool {
+  claim result == is_lawful(customers, offers, depot)
+
+  offers.has(depot)
+    and (serves_all(customers, depot) or not offers.any((rival, _) => serves_all(customers, rival)))
+}
+
+// If one depot serves everyone, another can match its count only by serving everyone too.
+proof fn only_all_can_match_all(customers: [Placed], whole: Depot, other: Depot) {
+  claim if all_belong_to(customers, whole) {
+    served_count(customers, other) <= served_count(customers, whole)
+      and (all_belong_to(customers, other)
+        or served_count(customers, other) < served_count(customers, whole))
+  }
+
+  if customers.size > 0 {
+    only_all_can_match_all(customers[..customers.size - 1], whole, other)
+  }
+}
