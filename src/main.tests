@@ -63,6 +63,33 @@ test "each trade gets a table of its codes and their depots" with scenarios {
   })
 }
 
+test "the lists name everyone who changes hands or isn't covered" with scenarios {
+  with_tool(() => {
+    expect run_command(command).exit_code == 0
+    expect report_lines("changes.csv") == [
+      "trade,customer,postal_code,contract,change,from,to",
+      "plumbing,bo,02,no,settled,East | West,East",
+      "plumbing,ed,02,yes,transferred,West,East",
+      "plumbing,flo,01,no,gained,,West",
+      "plumbing,gus,03,yes,outside,,",
+      "heating,cy,02,yes,lost,East,",
+    ]
+    expect report_lines("exceptions.csv") == [
+      "trade,customer,postal_code,served_today_by,cause",
+      "plumbing,gus,03,,is outside every shape",
+      "heating,cy,02,East,today's depot doesn't offer the trade",
+    ]
+  })
+}
+
+test "a customer's name can't run as a formula" with scenarios {
+  with_tool(() => {
+    write_file("customers", customer_rows.replace("gus", "=1+1"))
+    expect run_command(command).exit_code == 0
+    expect report_lines("exceptions.csv")[1].contains("'=1+1")
+  })
+}
+
 test "a second run replaces the reports, unless its input has a mistake" with scenarios {
   with_tool(() => {
     expect run_command(command).exit_code == 0

@@ -1,11 +1,16 @@
 // The text of each output file.
 import csv
+import ./changes
 import ./conversion { Conversion }
 
 pub data Report { name: Text, text: Text }
 
 pub fn every_report(conversions: [Conversion]) -> List<Report> {
-  conversions.map(each => Report { name: "{each.trade}.csv", text: assignment_table(each) })
+  var files =
+    conversions.map(each => Report { name: "{each.trade}.csv", text: assignment_table(each) })
+  files.push(Report { name: "changes.csv", text: change_list(conversions) })
+  files.push(Report { name: "exceptions.csv", text: exception_list(conversions) })
+  files
 }
 
 // The new software imports this, so it has just the codes that have a depot, spelled exactly.
@@ -17,4 +22,50 @@ fn assignment_table(converted: Conversion) -> Text {
   }
 
   out.take_text()
+}
+
+// Writes a list that people will open in a spreadsheet, where no cell may run as a formula.
+fn spreadsheet(header: [Text], add_rows: fn(edit csv.Writer)) -> Text {
+  var out = csv.Writer.for_people(',')
+  out.write_row(header)
+  add_rows(edit out)
+  "\u{feff}{out.take_text()}"  // Without this mark, Excel garbles accented letters.
+}
+
+fn change_list(conversions: [Conversion]) -> Text {
+  spreadsheet(
+    ["trade", "customer", "postal_code", "contract", "change", "from", "to"],
+    (edit out) => {
+      for converted in conversions {
+        for placed in changes.list_changes(converted.customers, converted.plan) {
+          after = changes.depot_after(placed, converted.plan)
+          out.write_row([
+            converted.trade.name,
+            placed.customer.id,
+            placed.customer.code else "",
+            if placed.customer.has_contract { "yes" } else { "no" },
+            changes.outcome(placed.today, after).name,
+            placed.today.join(" | "),
+            after else "",
+          ])
+        }
+      }
+    },
+  )
+}
+
+fn exception_list(conversions: [Conversion]) -> Text {
+  spreadsheet(["trade", "customer", "postal_code", "served_today_by", "cause"], (edit out) => {
+    for converted in conversions {
+      for placed in changes.list_exceptions(converted.customers, converted.plan) {
+        out.write_row([
+          converted.trade.name,
+          placed.customer.id,
+          placed.customer.code else "",
+          placed.today.join(" | "),
+          changes.why_uncovered(placed).text,
+        ])
+      }
+    }
+  })
 }
