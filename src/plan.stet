@@ -1,13 +1,18 @@
 // The depot of each postal code, in one trade. Only this module can change a plan, so the claims on
 // `Plan` hold for every table that's written.
 import ./awards
-import ./depots { Depot, Offers }
+import ./depots { Capacity, Depot, Offers }
 import ./drawing { Placed }
 import ./postal_codes { PostalCode }
 
 pub data Code { customers: List<Placed>, depot: Depot? }
 
-pub type Plan { pub readonly offers: Offers, pub readonly codes: Map<PostalCode, Code> }
+pub type Plan {
+  pub readonly offers: Offers,
+  pub readonly codes: Map<PostalCode, Code>,
+  loads: Map<Depot, Int>,
+}
+  claim every depot: Depot { (@loads.get(depot) else 0) == customers_of(@codes, depot) }
   // A code's depot offers the trade, and a code whose customers all belong to one depot is with it.
   claim every _, code in @codes {
     if code.depot is some(depot) { awards.is_lawful(code.customers, @offers, depot) }
@@ -17,6 +22,11 @@ pub type Plan { pub readonly offers: Offers, pub readonly codes: Map<PostalCode,
     code.depot is not none
       or every depot, _ in @offers { awards.served_count(code.customers, depot) == 0 }
   }
+
+// How many customers are in the depot's codes.
+pub spec fn customers_of(codes: Map<PostalCode, Code>, depot: Depot) -> Int {
+  codes.values().sum(code => if code.depot == depot { code.customers.size } else { 0 })
+}
 
 // Awards each code by its counts. `known` may name codes that have no customers.
 pub fn Plan.new(customers: [Placed], known: [PostalCode], take offers: Offers) -> Plan {
@@ -34,7 +44,27 @@ pub fn Plan.new(customers: [Placed], known: [PostalCode], take offers: Offers) -
     codes[name] = Code { customers: group, depot: awards.winner(group, offers) }
   }
 
-  Plan { offers, codes }
+  loads = count_loads(codes.values())
+  Plan { offers, codes, loads }
+}
+
+fn count_loads(codes: [Code]) -> Map<Depot, Int> {
+  claim every depot: Depot {
+    (result.get(depot) else 0)
+      == codes.sum(code => if code.depot == depot { code.customers.size } else { 0 })
+  }
+
+  var loads = Map<Depot, Int>()
+  for at, code in codes {
+    invariant every depot: Depot {
+      (loads.get(depot) else 0)
+        == codes[..at].sum(done => if done.depot == depot { done.customers.size } else { 0 })
+    }
+
+    if code.depot is some(depot) { loads.get_or_insert(depot, 0) += code.customers.size }
+  }
+
+  loads
 }
 
 fn group_by_code(customers: [Placed], known: [PostalCode]) -> Map<PostalCode, List<Placed>> {
@@ -56,3 +86,77 @@ fn group_by_code(customers: [Placed], known: [PostalCode]) -> Map<PostalCode, Li
 }
 
 pub fn Plan.depot_of(self, name: PostalCode) -> Depot? { (try @codes.get(name)).depot }
+
+pub fn Plan.load(self, depot: Depot) -> Int { @loads.get(depot) else 0 }
+
+// `after` has the same offers and the same customers in each code, and any depot that has gained
+// customers is within its capacity.
+pub spec fn is_safe_change(before: Plan, after: Plan) -> Bool {
+  identical(after.offers, before.offers)
+    and (every name: PostalCode {
+      after.codes.get(name)?.customers == before.codes.get(name)?.customers
+    })
+    and every depot, capacity in before.offers {
+      if capacity is :at_most(limit) {
+        customers_of(after.codes, depot) <= max(limit, customers_of(before.codes, depot))
+      }
+    }
+}
+
+pub fn Plan.may_hold(self, names: [PostalCode], depot: Depot) -> Bool {
+  names.all(name => awards.may_hold(@codes[name].customers, @offers, depot))
+}
+
+pub fn Plan.customer_count(self, names: [PostalCode]) -> Int {
+  names.sum(name => @codes[name].customers.size)
+}
+
+// Even a depot that's over its capacity has room for codes with no customers.
+pub fn Plan.has_room(self, names: [PostalCode], depot: Depot) -> Bool {
+  incoming = @customer_count(names)
+  capacity = @offers.get(depot) else return false
+  match capacity {
+    :unlimited => true
+    :at_most(limit) => incoming == 0 or @load(depot) + incoming <= limit
+  }
+}
+
+// Gives all of the codes to the depot, or returns false and changes nothing.
+pub fn Plan.transfer(edit self, names: [PostalCode], depot: Depot) -> Bool {
+  claim is_safe_change(old self, self)
+  claim result or identical(self, old self)
+
+  if not @may_hold(names, depot) or not @has_room(names, depot) { return false }
+  spec before = self
+  for at, name in names {
+    invariant identical(@offers, before.offers)
+    invariant every other: PostalCode {
+      @codes.get(other)?.customers == before.codes.get(other)?.customers
+    }
+
+    invariant every other: Depot { other == depot or @load(other) <= before.load(other) }
+    invariant @load(depot)
+      <= before.load(depot) + names[..at].sum(done => before.codes[done].customers.size)
+
+    @assign(name, depot)
+  }
+
+  prove @load(depot) <= before.load(depot) + before.customer_count(names)
+  true
+}
+
+fn Plan.assign(edit self, name: PostalCode, depot: Depot) {
+  proved require @codes.get(name) is some(held) and awards.is_lawful(held.customers, @offers, depot)
+  claim identical(@offers, old @offers)
+  claim every other: PostalCode {
+    @codes.get(other)?.customers == (old @codes).get(other)?.customers
+  }
+
+  claim every other: Depot { other == depot or @load(other) <= (old self).load(other) }
+  claim @load(depot) <= (old self).load(depot) + (old @codes)[name].customers.size
+
+  edit code = @codes[name]
+  if code.depot is some(giver) { @loads.get_or_insert(giver, 0) -= code.customers.size }
+  @loads.get_or_insert(depot, 0) += code.customers.size
+  code.depot = depot
+}
