@@ -1,0 +1,56 @@
+import ./drawing { Placed }
+import ./samples { placed, unlimited }
+
+// Repairs a row of codes named 0, 1, 2 and so on. Each word is a code, with a letter for each
+// customer's depot, or * for a customer who's in both A's shape and B's. Returns each code's depot,
+// and the verdicts.
+fn repair_row(row: Str, limits: [(Str, Int)] = []) -> (Text, List<Verdict>) {
+  var customers = List<Placed>(), neighbors = Neighbors(), offers = unlimited("ABC")
+  words = row.words().list()
+  for at, word in words {
+    neighbors.join("{max(at - 1, 0)}", "{at}")
+    for letter in word.chars {
+      customers.push(placed("{letter}".replace("*", "AB").replace("-", ""), "{at}"))
+    }
+  }
+
+  for (depot, limit) in limits { offers[depot] = :at_most(limit) }
+
+  var repaired = Plan(customers, neighbors.codes(), offers)
+  verdicts = repair(edit repaired, neighbors).map(ruling => ruling.verdict)
+  (neighbors.codes().map(code => repaired.depot_of(code) else "-").join(""), verdicts)
+}
+
+test "a mixed pocket goes to its neighbor, if there's room for all of its customers" {
+  expect repair_row("AAAAA BB AAB", [("B", 5)]) == ("ABB", [Verdict.move_to("B")])
+  expect repair_row("AAAAA BB AAB", [("B", 4)]) == ("ABA", [Verdict.leave(:no_room)])
+}
+
+test "a pocket stays if a code's customers all belong to its depot" {
+  expect repair_row("AAAAA BB A") == ("ABA", [Verdict.leave(:one_depot)])
+  expect repair_row("AAAAA BB AAB A") == ("ABAA", [Verdict.leave(:one_depot)])
+}
+
+test "a code that two depots cover completely may go to either, but not to a third" {
+  expect repair_row("AAAAA BB **").0 == "ABB"
+  expect repair_row("AAAAA CC **").0 == "ACA"
+}
+
+test "a pocket that touches no main territory stays" {
+  expect repair_row("AAAAA - AAB") == ("A-A", [Verdict.leave(:no_neighbor)])
+  expect repair_row("BBBBB AAAAA - B AAB").0 == "BA-BA"
+}
+
+test "the depot that serves more of the pocket takes it, unless it's full" {
+  expect repair_row("AAAAA B AAC C").0 == "ABCC"
+  expect repair_row("AAAAA B AAC C", [("C", 3)]).0 == "ABBC"
+}
+
+test "a move reconnects the pocket behind it, which then stays" {
+  expect repair_row("BBBBBB AAB BBBA AAAAAA") == ("BBBA", [Verdict.move_to("B")])
+}
+
+test "a move frees room for a pocket that was refused" {
+  (depots_after, verdicts) = repair_row("BBBBBB AAAAAA BBA - CCC AAAC", [("A", 10)])
+  expect depots_after == "BAA-CC" and verdicts == [Verdict.move_to("C"), :move_to("A")]
+}
