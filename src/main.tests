@@ -82,6 +82,38 @@ test "the lists name everyone who changes hands or isn't covered" with scenarios
   })
 }
 
+// Adds the code 04, which West wins but which touches only East's 02.
+fn add_pocket() {
+  write_file("neighbors", "postal_code,neighbor\n01,02\n02,03\n02,04\n")
+  write_file(
+    "customers",
+    """
+      {customer_rows}
+      hal,plumbing,01,1,1,no
+      ida,plumbing,04,1,1,yes
+      jo,plumbing,04,1,8,no
+      """,
+  )
+}
+
+test "a pocket is repaired once its neighbor has the capacity" with scenarios {
+  with_tool(() => {
+    add_pocket()
+    expect run_command(command).exit_code == 0
+    expect report_lines("plumbing.csv").has("04,West")
+    expect report_lines("pockets.csv") == [
+      "trade,postal_codes,customers,depot,moved_to,stays_because",
+      "plumbing,04,2,West,,no neighboring depot that may take it has room",
+    ]
+
+    write_file("depots", depot_rows.replace("East,plumbing,2", "East,plumbing,6"))
+    expect run_command(command).exit_code == 0
+    expect report_lines("plumbing.csv").has("04,East")
+    expect report_lines("pockets.csv")[1..] == ["plumbing,04,2,West,East,"]
+    expect report_lines("changes.csv").has("plumbing,ida,04,yes,transferred,West,East")
+  })
+}
+
 test "a customer's name can't run as a formula" with scenarios {
   with_tool(() => {
     write_file("customers", customer_rows.replace("gus", "=1+1"))

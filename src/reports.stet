@@ -10,6 +10,7 @@ pub fn every_report(conversions: [Conversion]) -> List<Report> {
     conversions.map(each => Report { name: "{each.trade}.csv", text: assignment_table(each) })
   files.push(Report { name: "changes.csv", text: change_list(conversions) })
   files.push(Report { name: "exceptions.csv", text: exception_list(conversions) })
+  files.push(Report { name: "pockets.csv", text: pocket_list(conversions) })
   files
 }
 
@@ -64,6 +65,24 @@ fn exception_list(conversions: [Conversion]) -> Text {
           placed.customer.code else "",
           placed.today.join(" | "),
           changes.why_uncovered(placed).text,
+        ])
+      }
+    }
+  })
+}
+
+fn pocket_list(conversions: [Conversion]) -> Text {
+  header: List<Text> = ["trade", "postal_codes", "customers", "depot", "moved_to", "stays_because"]
+  spreadsheet(header, (edit out) => {
+    for converted in conversions {
+      for ruling in converted.rulings {
+        out.write_row([
+          converted.trade.name,
+          ruling.pocket.codes.join(" | "),
+          "{ruling.pocket.customer_count}",
+          ruling.pocket.depot,
+          if ruling.verdict is :move_to(taker) { taker } else { "" },
+          if ruling.verdict is :leave(obstacle) { obstacle.text } else { "" },
         ])
       }
     }
