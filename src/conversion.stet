@@ -1,10 +1,11 @@
 // Takes one trade from its drawing to its plan.
+import ./awards
 import ./customers { Customer }
 import ./depots { Depots }
 import ./drawing { Drawing, Placed }
 import ./plan { Plan }
 import ./pockets { Ruling }
-import ./postal_codes { Neighbors }
+import ./postal_codes { Neighbors, PostalCode }
 import ./trades { Trade }
 
 pub data Inputs {
@@ -30,7 +31,38 @@ pub fn convert(inputs: Inputs, trade: Trade) -> Conversion {
   placed = inputs.customers
     .filter(customer => customer.trade == trade)
     .map(customer => inputs.drawing.place(customer, trade))
-  var draft = Plan(placed, inputs.neighbors.codes(), inputs.depots.offers(trade))
+  var draft = Plan(placed, known_codes(inputs), inputs.depots.offers(trade))
+  award_empty_codes(edit draft, inputs, trade)
   rulings = pockets.repair(edit draft, inputs.neighbors)
   Conversion { trade, customers: placed, plan: draft, rulings }
+}
+
+fn known_codes(inputs: Inputs) -> List<PostalCode> {
+  var codes = Set.of(inputs.neighbors.codes())
+  for customer in inputs.customers {
+    if customer.code is some(name) { codes.add(name) }
+  }
+
+  codes.keys()
+}
+
+// A code with no customers in this trade would be a hole in a drawn territory, and could cut it in
+// two. The codes' outlines aren't given, but customers in other trades show where such a code lies,
+// so it's awarded by which of this trade's shapes they're in.
+fn award_empty_codes(edit draft: Plan, inputs: Inputs, trade: Trade) {
+  claim plan.is_safe_change(old draft, draft)
+
+  var landmarks = Map<PostalCode, List<Placed>>()
+  for customer in inputs.customers {
+    if customer.code is some(name) and draft.codes[name].customers.is_empty() {
+      landmarks.get_or_insert(name, []).push(inputs.drawing.place(customer, trade))
+    }
+  }
+
+  for name, others in landmarks {
+    invariant plan.is_safe_change(old draft, draft)
+
+    depot = awards.winner(others, draft.offers) else continue
+    if not draft.transfer([name], depot) { panic("any depot in the trade may take an empty code") }
+  }
 }

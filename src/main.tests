@@ -82,6 +82,15 @@ test "the lists name everyone who changes hands or isn't covered" with scenarios
   })
 }
 
+test "a code with no customers in a trade is placed by those in other trades" with scenarios {
+  with_tool(() => {
+    write_file("customers", "{customer_rows}\nkay,electrical,05,1,8,no\nlu,electrical,06,1,2,no")
+    expect run_command(command).exit_code == 0
+    expect report_lines("plumbing.csv")[1..] == ["01,West", "02,East", "05,East", "06,West"]
+    expect report_lines("heating.csv")[1..] == ["01,West", "06,West"]
+  })
+}
+
 // Adds the code 04, which West wins but which touches only East's 02.
 fn add_pocket() {
   write_file("neighbors", "postal_code,neighbor\n01,02\n02,03\n02,04\n")
@@ -104,12 +113,16 @@ test "a pocket is repaired once its neighbor has the capacity" with scenarios {
     expect report_lines("pockets.csv") == [
       "trade,postal_codes,customers,depot,moved_to,stays_because",
       "plumbing,04,2,West,,no neighboring depot that may take it has room",
+      "heating,04,0,West,,it touches no other depot's main territory",
     ]
 
     write_file("depots", depot_rows.replace("East,plumbing,2", "East,plumbing,6"))
     expect run_command(command).exit_code == 0
     expect report_lines("plumbing.csv").has("04,East")
-    expect report_lines("pockets.csv")[1..] == ["plumbing,04,2,West,East,"]
+    expect report_lines("pockets.csv")[1..] == [
+      "plumbing,04,2,West,East,",
+      "heating,04,0,West,,it touches no other depot's main territory",
+    ]
     expect report_lines("changes.csv").has("plumbing,ida,04,yes,transferred,West,East")
   })
 }
