@@ -11,7 +11,7 @@ fn contract_count(customers: [Placed], depot: Depot) -> Size {
 }
 
 // Whether the depot serves every customer here that anyone serves.
-fn serves_all(customers: [Placed], depot: Depot) -> Bool {
+pub fn serves_all(customers: [Placed], depot: Depot) -> Bool {
   customers.all(placed => placed.today.is_empty() or placed.today.has(depot))
 }
 
@@ -55,6 +55,13 @@ pub fn winner(customers: [Placed], offers: Offers) -> Depot? {
   }
 
   best
+}
+
+// Whether another depot that offers the trade serves just as many customers here.
+pub fn is_tied(customers: [Placed], offers: Offers, depot: Depot) -> Bool {
+  count = served_count(customers, depot)
+  contenders(customers, offers)
+    .any(rival => rival != depot and served_count(customers, rival) == count)
 }
 
 // The depot offers the trade. And if the customers all belong to a depot that offers it, then they

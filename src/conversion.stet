@@ -17,6 +17,10 @@ pub data Inputs {
 
 pub data Conversion { trade: Trade, customers: List<Placed>, plan: Plan, rulings: List<Ruling> }
 
+pub fn Conversion.moves(self) -> List<Ruling> {
+  @rulings.filter(ruling => ruling.verdict is :move_to(_))
+}
+
 pub fn convert(inputs: Inputs, trade: Trade) -> Conversion {
   // The plan's rules are about this trade's real offers, and each code's real customers.
   claim result.plan.offers == inputs.depots.offers(trade)

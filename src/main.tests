@@ -119,11 +119,31 @@ test "a pocket is repaired once its neighbor has the capacity" with scenarios {
     write_file("depots", depot_rows.replace("East,plumbing,2", "East,plumbing,6"))
     expect run_command(command).exit_code == 0
     expect report_lines("plumbing.csv").has("04,East")
+    expect report_lines("codes.csv").has("plumbing,04,East,pocket repair,2,East 1 | West 1")
     expect report_lines("pockets.csv")[1..] == [
       "plumbing,04,2,West,East,",
       "heating,04,0,West,,it touches no other depot's main territory",
     ]
     expect report_lines("changes.csv").has("plumbing,ida,04,yes,transferred,West,East")
+  })
+}
+
+test "every code is listed with its counts and the basis of its award" with scenarios {
+  with_tool(() => {
+    add_pocket()
+    expect run_command(command).exit_code == 0
+    expect report_lines("codes.csv")[..10] == [
+      "trade,postal_code,depot,basis,customers,served_today",
+      "plumbing,01,West,all customers,3,West 2",
+      "plumbing,02,East,most customers,4,East 3 | West 2",
+      "plumbing,03,,outside every shape,1,",
+      "plumbing,04,West,tie,2,East 1 | West 1",
+      "heating,01,West,all customers,1,West 1",
+      "heating,02,,trade not offered,1,East 1",
+      "heating,03,,no customers,0,",
+      "heating,04,West,location,0,",
+      "electrical,01,,no customers,0,",
+    ]
   })
 }
 

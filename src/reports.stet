@@ -1,7 +1,11 @@
 // The text of each output file.
 import csv
+import ./awards
 import ./changes
 import ./conversion { Conversion }
+import ./depots { Offers }
+import ./drawing { Placed }
+import ./plan { Code }
 
 pub data Report { name: Text, text: Text }
 
@@ -11,6 +15,7 @@ pub fn every_report(conversions: [Conversion]) -> List<Report> {
   files.push(Report { name: "changes.csv", text: change_list(conversions) })
   files.push(Report { name: "exceptions.csv", text: exception_list(conversions) })
   files.push(Report { name: "pockets.csv", text: pocket_list(conversions) })
+  files.push(Report { name: "codes.csv", text: code_list(conversions) })
   files
 }
 
@@ -87,4 +92,49 @@ fn pocket_list(conversions: [Conversion]) -> Text {
       }
     }
   })
+}
+
+// Shows the counts behind each award, and the codes that got no depot.
+fn code_list(conversions: [Conversion]) -> Text {
+  spreadsheet(
+    ["trade", "postal_code", "depot", "basis", "customers", "served_today"],
+    (edit out) => {
+      for converted in conversions {
+        moved = Set.of(converted.moves().flat_map(ruling => ruling.pocket.codes))
+        for name in converted.plan.codes.keys().sorted() {
+          code = converted.plan.codes[name]
+          out.write_row([
+            converted.trade.name,
+            name,
+            code.depot else "",
+            if moved.has(name) {
+              "pocket repair"
+            } else {
+              award_basis(code, converted.plan.offers)
+            },
+            "{code.customers.size}",
+            describe_counts(code.customers),
+          ])
+        }
+      }
+    },
+  )
+}
+
+fn award_basis(code: Code, offers: Offers) -> Str {
+  depot = code.depot else {
+    if code.customers.is_empty() { return "no customers" }
+    is_outside = code.customers.all(placed => placed.today.is_empty())
+    return if is_outside { "outside every shape" } else { "trade not offered" }
+  }
+
+  if code.customers.is_empty() { return "location" }
+  if awards.is_tied(code.customers, offers, depot) { return "tie" }
+  if awards.serves_all(code.customers, depot) { "all customers" } else { "most customers" }
+}
+
+// Returns text such as "East 3 | West 2".
+fn describe_counts(customers: [Placed]) -> Text {
+  serving = Set.of(customers.flat_map(placed => placed.today)).keys().sorted()
+  serving.map(depot => "{depot} {awards.served_count(customers, depot)}").join(" | ")
 }
