@@ -10,6 +10,7 @@ import ./output
 import ./postal_codes
 import ./reports { Report }
 import ./sheet { Mistake }
+import ./summary
 import ./trades { Trade }
 
 // Converts drawn territories into whole postal codes, with one depot for each trade.
@@ -83,6 +84,12 @@ fn run(options: Options) {
   output.save(options.out.path(), files) catch e {
     fail Failure { trouble: :not_written, message: "the reports couldn't be saved: {e}" }
   }
+
+  for warning in summary.warnings(conversions, inputs.neighbors) {
+    io.print_error("postalize: warning: {system.unquoted_line(warning)}")
+  }
+
+  Console.print(summary.overview(conversions).trim_end())
 }
 
 fn main() -> u8 {

@@ -147,6 +147,40 @@ test "every code is listed with its counts and the basis of its award" with scen
   })
 }
 
+test "a run sums up each trade and depot, and warns of what needs a look" with scenarios {
+  with_tool(() => {
+    write_file("neighbors", "postal_code,neighbor\n01,02\n")
+    stdout = """
+                             plumbing  heating  electrical
+      codes assigned                2        1           0
+      pockets repaired              0        0           0
+      pockets left                  0        0           0
+      customers kept                3        1           0
+      customers settled             1        0           0
+      customers transferred         1        0           0
+      customers gained              1        0           0
+      customers lost                0        1           0
+      customers outside             1        0           0
+      contract exceptions           1        1           0
+
+      """
+    stderr = """
+      postalize: warning: East is over its capacity for plumbing: 4 of 2
+      postalize: warning: East has a shape for heating, but doesn't offer it
+      postalize: warning: 03 isn't in the list of neighbors
+
+      """
+    expect run_command(command) == CommandResult { stdout, stderr }
+    expect report_lines("loads.csv") == [
+      "trade,depot,today,gained,lost,after,capacity",
+      "plumbing,East,3,1,0,4,2",
+      "plumbing,West,3,1,2,2,10",
+      "heating,East,1,0,1,0,not offered",
+      "heating,West,1,0,0,1,",
+    ]
+  })
+}
+
 test "a customer's name can't run as a formula" with scenarios {
   with_tool(() => {
     write_file("customers", customer_rows.replace("gus", "=1+1"))

@@ -6,6 +6,7 @@ import ./conversion { Conversion }
 import ./depots { Offers }
 import ./drawing { Placed }
 import ./plan { Code }
+import ./summary
 
 pub data Report { name: Text, text: Text }
 
@@ -16,6 +17,7 @@ pub fn every_report(conversions: [Conversion]) -> List<Report> {
   files.push(Report { name: "exceptions.csv", text: exception_list(conversions) })
   files.push(Report { name: "pockets.csv", text: pocket_list(conversions) })
   files.push(Report { name: "codes.csv", text: code_list(conversions) })
+  files.push(Report { name: "loads.csv", text: load_list(conversions) })
   files
 }
 
@@ -137,4 +139,26 @@ fn award_basis(code: Code, offers: Offers) -> Str {
 fn describe_counts(customers: [Placed]) -> Text {
   serving = Set.of(customers.flat_map(placed => placed.today)).keys().sorted()
   serving.map(depot => "{depot} {awards.served_count(customers, depot)}").join(" | ")
+}
+
+fn load_list(conversions: [Conversion]) -> Text {
+  spreadsheet(["trade", "depot", "today", "gained", "lost", "after", "capacity"], (edit out) => {
+    for converted in conversions {
+      for balance in summary.balances(converted) {
+        out.write_row([
+          converted.trade.name,
+          balance.depot,
+          "{balance.today}",
+          "{balance.gained}",
+          "{balance.lost}",
+          "{balance.after()}",
+          match balance.capacity {
+            some(:at_most(limit)) => "{limit}"
+            some(:unlimited) => ""
+            none => "not offered"
+          },
+        ])
+      }
+    }
+  })
 }
