@@ -1,0 +1,83 @@
+#!/usr/bin/env python3
+"""Converts a nationwide company with the built program, $PROGRAM, and checks that its reports agree.
+
+There are 40,000 postal codes, and 100 depots with a wobbly shape of 1,000 corners for each trade.
+The first argument, if any, is the number of customer rows.
+"""
+import collections, csv, json, math, os, random, subprocess, sys, time
+
+ROW_COUNT = int(sys.argv[1]) if len(sys.argv) > 1 else 300_000
+TRADES = ["plumbing", "heating", "electrical"]
+SIDE = 200  # The codes are a grid of squares, each a tenth of a degree wide.
+random.seed(1)
+
+
+def code_at(x, y):
+    return f"{x * SIDE + y:05}"
+
+
+def write_csv(name, header, rows):
+    with open(name, "w", newline="") as file:
+        csv.writer(file).writerows([header.split(), *rows])
+
+
+def read_report(name):
+    with open(f"out/{name}.csv", encoding="utf-8-sig", newline="") as file:
+        return list(csv.DictReader(file))
+
+
+def shape(number, trade):
+    phase = random.uniform(0, math.tau)
+    ring = []
+    for step in range(1000):
+        angle = step * math.tau / 1000
+        radius = 1.2 + 0.25 * math.sin(9 * angle + phase)
+        ring.append([number // 10 * 2 + 1 + radius * math.cos(angle),
+                     number % 10 * 2 + 1 + radius * math.sin(angle)])
+    return {"type": "Feature", "properties": {"depot": f"D{number}", "trade": trade},
+            "geometry": {"type": "Polygon", "coordinates": [ring]}}
+
+
+def customer(number):
+    x, y = random.uniform(0, 19.999), random.uniform(0, 19.999)
+    return [f"c{number}", random.choice(TRADES), code_at(int(x * 10), int(y * 10)),
+            f"{y:.6f}", f"{x:.6f}", random.choice(["yes", "no"])]
+
+
+offered = {(f"D{n}", trade) for n in range(100) for trade in TRADES if random.random() < 0.97}
+customers = [customer(number) for number in range(ROW_COUNT)]
+with open("shapes.geojson", "w") as file:
+    features = [shape(number, trade) for number in range(100) for trade in TRADES]
+    json.dump({"type": "FeatureCollection", "features": features}, file)
+write_csv("depots.csv", "depot trade capacity", [[*pair, ROW_COUNT // 280] for pair in sorted(offered)])
+write_csv("customers.csv", "customer trade postal_code latitude longitude contract", customers)
+write_csv("neighbors.csv", "postal_code neighbor", [
+    [code_at(x, y), code_at(x + dx, y + dy)]
+    for x in range(SIDE) for y in range(SIDE) for dx, dy in [(0, 1), (1, 0)]
+    if x + dx < SIDE and y + dy < SIDE])
+
+started = time.monotonic()
+subprocess.run([os.environ["PROGRAM"], "--shapes", "shapes.geojson", "--depots", "depots.csv",
+                "--customers", "customers.csv", "--neighbors", "neighbors.csv", "--out", "out"],
+               check=True)
+print(f"{ROW_COUNT} rows took {time.monotonic() - started:.1f} s")
+
+depot_of = {}
+for trade in TRADES:
+    for row in read_report(trade):
+        assert (trade, row["postal_code"]) not in depot_of, row
+        assert (row["depot"], trade) in offered, row
+        depot_of[trade, row["postal_code"]] = row["depot"]
+
+uncovered = {name for name, trade, code, _, _, contract in customers
+             if contract == "yes" and (trade, code) not in depot_of}
+assert uncovered and uncovered == {row["customer"] for row in read_report("exceptions")}
+
+loads = collections.Counter((depot_of.get((trade, code)), trade) for _, trade, code, *_ in customers)
+takers = {(row["moved_to"], row["trade"]) for row in read_report("pockets") if row["moved_to"]
+          and row["customers"] != "0"}
+assert takers
+for row in read_report("loads"):
+    key = row["depot"], row["trade"]
+    assert int(row["after"]) == loads[key], row
+    assert key not in takers or loads[key] <= int(row["capacity"]), row
