@@ -82,7 +82,10 @@ fn run(options: Options) {
   }
 
   output.save(options.out.path(), files) catch e {
-    fail Failure { trouble: :not_written, message: "the reports couldn't be saved: {e}" }
+    fail Failure {
+      trouble: :not_written,
+      message: "the reports couldn't be saved in {options.out.text()}: {e}",
+    }
   }
 
   for warning in summary.warnings(conversions, inputs.neighbors) {

@@ -134,11 +134,11 @@ test "every code is listed with its counts and the basis of its award" with scen
     expect run_command(command).exit_code == 0
     expect report_lines("codes.csv")[..10] == [
       "trade,postal_code,depot,basis,customers,served_today",
-      "plumbing,01,West,all customers,3,West 2",
+      "plumbing,01,West,all served customers,3,West 2",
       "plumbing,02,East,most customers,4,East 3 | West 2",
       "plumbing,03,,outside every shape,1,",
       "plumbing,04,West,tie,2,East 1 | West 1",
-      "heating,01,West,all customers,1,West 1",
+      "heating,01,West,all served customers,1,West 1",
       "heating,02,,trade not offered,1,East 1",
       "heating,03,,no customers,0,",
       "heating,04,West,location,0,",
@@ -230,6 +230,13 @@ test "a missing file or option exits with 2" with scenarios {
     expect run_command(command.replace("--shapes shapes", "--shapes x"))
       == CommandResult { exit_code: 2, stderr: "postalize: x: no such file or folder\n" }
     expect run_command(inputs).exit_code == 2
+  })
+}
+
+test "reports that can't be saved exit with 3" with scenarios {
+  with_tool(() => {
+    stderr = "postalize: the reports couldn't be saved in a/b: no such file or folder\n"
+    expect run_command("{inputs} --out a/b") == CommandResult { exit_code: 3, stderr }
   })
 }
 

@@ -39,6 +39,14 @@ pub fn Plan.new(customers: [Placed], known: [PostalCode], take offers: Offers) -
     code.customers == customers.filter(placed => placed.customer.code == name)
   }
 
+  claim every _, code in result.codes {
+    if code.depot is some(depot) {
+      every rival, _ in result.offers {
+        awards.served_count(code.customers, rival) <= awards.served_count(code.customers, depot)
+      }
+    }
+  }
+
   var codes = Map<PostalCode, Code>()
   for name, group in group_by_code(customers, known) {
     codes[name] = Code { customers: group, depot: awards.winner(group, offers) }

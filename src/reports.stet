@@ -132,7 +132,7 @@ fn award_basis(code: Code, offers: Offers) -> Str {
 
   if code.customers.is_empty() { return "location" }
   if awards.is_tied(code.customers, offers, depot) { return "tie" }
-  if awards.serves_all(code.customers, depot) { "all customers" } else { "most customers" }
+  if awards.serves_all(code.customers, depot) { "all served customers" } else { "most customers" }
 }
 
 // Returns text such as "East 3 | West 2".
