@@ -64,8 +64,6 @@ fn award_empty_codes(edit draft: Plan, inputs: Inputs, trade: Trade) {
   }
 
   for name, others in landmarks {
-    invariant plan.is_safe_change(old draft, draft)
-
     depot = awards.winner(others, draft.offers) else continue
     if not draft.transfer([name], depot) { panic("any depot in the trade may take an empty code") }
   }

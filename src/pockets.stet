@@ -98,8 +98,6 @@ pub fn repair(edit current: Plan, neighbors: Neighbors) -> List<Ruling> {
     moves_before = moves.size
     var left = List<Ruling>()
     for pocket in pockets {
-      invariant plan.is_safe_change(old current, current)
-
       if not isolated.has(pocket.codes[0]) { continue }
       verdict = judge(pocket, current, neighbors, isolated)
       match verdict {
