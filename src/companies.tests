@@ -1,0 +1,95 @@
+// Small random companies, and the input files that describe them.
+import random
+import ./conversion { Inputs }
+import ./customers
+import ./depots { Capacity }
+import ./drawing
+import ./postal_codes
+import ./samples { box, collection, feature }
+import ./trades { Trade }
+
+// Depots and codes are numbers, which sort as their names do.
+pub const code_count = 9
+pub const depot_names: [Str] = ["A", "B", "C"]
+
+// A depot in one trade. Everything lies along one parallel, so a shape is a range of longitudes.
+// `capacity` is none if the depot doesn't offer the trade.
+pub data Office { shape: (Int, Int)?, capacity: Capacity? }
+
+pub data Home { id: Text, trade: Trade, code: Int?, x: Int, has_contract: Bool }
+pub data Company { offices: Map<Trade, List<Office>>, homes: List<Home>, borders: List<(Int, Int)> }
+
+// One trade has most of the customers, so it has crowded codes and the others have empty ones.
+pub fn random_company(seed: Int) -> Company {
+  var rng = random.new(u64(seed)), offices = Map<Trade, List<Office>>()
+  for trade in Trade.all {
+    offices[trade] = List.filled_by(depot_names.size, depot => random_office(edit rng, depot))
+  }
+
+  busiest = Trade.all[rng.below(3)]
+  var homes = List<Home>()
+  for _ in 0..rng.below(45) {
+    trade = if rng.below(10) < 7 { busiest } else { Trade.all[rng.below(3)] }
+    homes.push(Home {
+      id: "c{homes.count(home => home.trade == trade)}",  // The trades share their ids.
+      trade,
+      code: if rng.below(20) > 0 { rng.below(code_count) } else { none },
+      x: rng.below(11),
+      has_contract: rng.below(2) == 0,
+    })
+  }
+
+  borders = List.filled_by(6 + rng.below(8), _ => (rng.below(code_count), rng.below(code_count)))
+  Company { offices, homes, borders }
+}
+
+fn random_office(edit rng: random.Rng, depot: Int) -> Office {
+  west = depot * 3 + rng.below(2)
+  Office {
+    shape: if rng.below(20) > 0 { (west, west + 1 + rng.below(4)) } else { none },
+    capacity: match rng.below(8) {
+      0 => none
+      1 => Capacity.unlimited
+      else => Capacity.at_most(rng.below(25))
+    },
+  }
+}
+
+pub fn Home.code_text(self) -> Text {
+  if @code is some(code) { "{code}" } else { "" }
+}
+
+pub fn Home.contract_text(self) -> Str {
+  if @has_contract { "yes" } else { "no" }
+}
+
+// Writes the four input files, and reads them as the program does.
+pub fn Company.inputs(self) -> Inputs {
+  var depot_rows = "depot,trade,capacity\n", shapes = List<Text>()
+  for name in depot_names { depot_rows += "{name},,\n" }
+  for trade, offices in @offices {
+    for depot, office in offices {
+      if office.shape is some((west, east)) {
+        shapes.push(feature(depot_names[depot], trade.name, "[{box(west, 0, east, 2)}]"))
+      }
+
+      capacity = office.capacity else continue
+      limit = if capacity is :at_most(count) { "{count}" } else { "" }
+      depot_rows += "{depot_names[depot]},{trade},{limit}\n"
+    }
+  }
+
+  var customer_rows = "customer,trade,postal_code,latitude,longitude,contract\n"
+  for home in @homes {
+    customer_rows += "{home.id},{home.trade},{home.code_text()},1,{home.x},{home.contract_text()}\n"
+  }
+
+  border_rows = @borders.map(((a, b)) => "{a},{b}\n").join("")
+  known = depots.read(depot_rows)
+  Inputs {
+    drawing: drawing.read(collection(shapes), known),
+    customers: customers.read(customer_rows),
+    neighbors: postal_codes.read_neighbors("postal_code,neighbor\n{border_rows}"),
+    depots: known,
+  }
+}
