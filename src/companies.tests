@@ -50,6 +50,7 @@ fn random_office(edit rng: random.Rng, depot: Int) -> Office {
     capacity: match rng.below(8) {
       0 => none
       1 => Capacity.unlimited
+      2..=4 => Capacity.at_most(rng.below(6))  // A tight limit, which often blocks a repair.
       else => Capacity.at_most(rng.below(25))
     },
   }

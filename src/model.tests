@@ -3,6 +3,8 @@
 import ./companies { Company, Home, Office, code_count, depot_names }
 import ./trades { Trade }
 
+data Move { pocket: List<Int>, giver: Int?, taker: Int }
+
 // `owners` has each code's depot.
 pub type Model {
   trade: Trade,
@@ -10,7 +12,7 @@ pub type Model {
   homes: List<Home>,
   borders: List<(Int, Int)>,
   owners: List<Int?> = [],
-  pub readonly move_count: Int = 0,
+  moves: List<Move> = [],
 }
 
 pub fn Model.new(company: Company, trade: Trade) -> Model {
@@ -112,10 +114,16 @@ fn Model.has_room(self, taker: Int, pocket: [Int]) -> Bool {
   incoming == 0 or @load(taker) + incoming <= limit
 }
 
+fn Model.touching(self, pocket: [Int]) -> List<Int> {
+  depots_where(depot => @contacts(pocket, @main_territory(depot)) > 0)
+}
+
+fn Model.allowed(self, pocket: [Int]) -> List<Int> {
+  @touching(pocket).filter(depot => pocket.all(code => @may_hold(depot, code)))
+}
+
 fn Model.taker_of(self, pocket: [Int]) -> Int? {
-  touching = depots_where(depot => @contacts(pocket, @main_territory(depot)) > 0)
-  allowed = touching.filter(depot => pocket.all(code => @may_hold(depot, code)))
-  allowed.filter(depot => @has_room(depot, pocket)).max_by(depot => {
+  @allowed(pocket).filter(depot => @has_room(depot, pocket)).max_by(depot => {
     (@served(@customers_in(pocket), depot), @contacts(pocket, @main_territory(depot)), -depot)
   })
 }
@@ -126,8 +134,8 @@ fn Model.repair(edit self) {
     for pocket in @pockets() {
       if not @is_isolated(pocket[0]) { continue }
       taker = @taker_of(pocket) else continue
+      @moves.push(Move { pocket, giver: @owners[pocket[0]], taker })
       for code in pocket { @owners[code] = taker }
-      @move_count += 1
     }
 
     if @owners == before { return }
@@ -178,4 +186,105 @@ pub fn Model.exception_rows(self) -> List<Text> {
 
     "{@trade},{home.id},{home.code_text()},{@today_text(home)},{cause}"
   })
+}
+
+fn Model.pocket_text(self, pocket: [Int], depot: Int?) -> Text {
+  codes = pocket.map(code => "{code}").join(" | ")
+  "{@trade},{codes},{@customers_in(pocket).size},{name_of(depot)}"
+}
+
+fn Model.obstacle(self, pocket: [Int]) -> Str {
+  if @touching(pocket).is_empty() { return "it touches no other depot's main territory" }
+  if @allowed(pocket).is_empty() {
+    return "it has a code whose customers all belong to one depot"
+  }
+
+  "no neighboring depot that may take it has room"
+}
+
+pub fn Model.pocket_rows(self) -> List<Text> {
+  moved = @moves.map(move => "{@pocket_text(move.pocket, move.giver)},{name_of(move.taker)},")
+  left = @pockets().map(pocket => "{@pocket_text(pocket, @owners[pocket[0]])},,{@obstacle(pocket)}")
+  moved + left
+}
+
+fn Model.is_listed(self, code: Int) -> Bool { @borders.any(((a, b)) => code == a or code == b) }
+
+fn Model.known_codes(self) -> List<Int> {
+  codes_where(code => @is_listed(code) or @homes.any(home => home.code == code))
+}
+
+fn Model.basis(self, code: Int) -> Str {
+  homes = @customers_in([code])
+  served_count = homes.count(home => not @serving(home).is_empty())
+  if @moves.any(move => move.pocket.has(code)) { return "pocket repair" }
+  if homes.is_empty() {
+    return if @owners[code] is none { "no customers" } else { "location" }
+  }
+
+  if served_count == 0 { return "outside every shape" }
+  most = @served(homes, @owners[code] else return "trade not offered")
+  if depots_where(depot => @offers(depot) and @served(homes, depot) == most).size > 1 {
+    return "tie"
+  }
+
+  if most == served_count { "all served customers" } else { "most customers" }
+}
+
+pub fn Model.code_rows(self) -> List<Text> {
+  @known_codes().map(code => {
+    homes = @customers_in([code])
+    serving = depots_where(depot => @served(homes, depot) > 0)
+    counts = serving.map(depot => "{name_of(depot)} {@served(homes, depot)}").join(" | ")
+    "{@trade},{code},{name_of(@owners[code])},{@basis(code)},{homes.size},{counts}"
+  })
+}
+
+fn Model.active_depots(self) -> List<Int> {
+  depots_where(depot => @offers(depot) or @served(@customers(), depot) > 0)
+}
+
+pub fn Model.load_rows(self) -> List<Text> {
+  @active_depots().map(depot => {
+    today = @served(@customers(), depot)
+    kept = @served(@customers().filter(home => @depot_after(home) == depot), depot)
+    after = @load(depot)
+    capacity = match @offices[depot].capacity {
+      some(:at_most(limit)) => "{limit}"
+      some(:unlimited) => ""
+      none => "not offered"
+    }
+
+    "{@trade},{name_of(depot)},{today},{after - kept},{today - kept},{after},{capacity}"
+  })
+}
+
+pub fn Model.depot_warnings(self) -> List<Text> {
+  @active_depots().filter_map(depot => match @offices[depot].capacity {
+    none => "{name_of(depot)} has a shape for {@trade}, but doesn't offer it"
+    some(:at_most(limit)) if @load(depot) > limit =>
+      "{name_of(depot)} is over its capacity for {@trade}: {@load(depot)} of {limit}"
+    some(_) => none
+  })
+}
+
+// These are the same for every trade.
+pub fn Model.code_warnings(self) -> List<Text> {
+  unlisted = @known_codes().filter(code => not @is_listed(code))
+  unlisted.map(code => "{code} isn't in the list of neighbors")
+}
+
+// This trade's column of the overview, with each figure's label.
+pub fn Model.figures(self) -> List<(Text, Int)> {
+  var figures: List<(Text, Int)> = [
+    ("codes assigned", @owners.count(owner => owner is not none)),
+    ("pockets repaired", @moves.size),
+    ("pockets left", @pockets().size),
+  ]
+  for outcome in ["kept", "settled", "transferred", "gained", "lost", "outside"] {
+    figures.push(("customers {outcome}", @customers().count(home => @outcome(home) == outcome)))
+  }
+
+  figures.push(("contract exceptions", @exception_rows().size))
+  figures
 }

@@ -21,27 +21,79 @@ fn convert_all(inputs: Inputs) -> List<Conversion> {
   Trade.all.map(trade => conversion.convert(inputs, trade))
 }
 
-// Returns whether any pocket was repaired.
-fn check_against_model(company: Company) -> Bool {
+fn check_overview(overview: Str, models: [Model]) {
+  columns = models.map(each => each.figures())
+  var expected: List<Text> = ["plumbing heating electrical"]
+  for at, (label, _) in columns[0] {
+    expected.push("{label} {columns.map(column => "{column[at].1}").join(" ")}")
+  }
+
+  expect overview.lines().map(line => line.words().list().join(" ")) == expected
+}
+
+// Returns the files, once they've been checked.
+fn check_against_model(company: Company) -> List<Report> {
   models = Trade.all.map(trade => Model(company, trade))
-  files = every_report(convert_all(company.inputs()))
+  inputs = company.inputs()
+  conversions = convert_all(inputs)
+  files = every_report(conversions)
   for at, trade in Trade.all {
     expect text_of(files, "{trade}.csv") == models[at].table_text()
   }
 
   expect rows_of(files, "changes.csv") == models.flat_map(each => each.change_rows())
   expect rows_of(files, "exceptions.csv") == models.flat_map(each => each.exception_rows())
-  models.any(each => each.move_count > 0)
+  expect rows_of(files, "pockets.csv") == models.flat_map(each => each.pocket_rows())
+  expect rows_of(files, "codes.csv") == models.flat_map(each => each.code_rows())
+  expect rows_of(files, "loads.csv") == models.flat_map(each => each.load_rows())
+  expect summary.warnings(conversions, inputs.neighbors)
+    == models.flat_map(each => each.depot_warnings()) + models[0].code_warnings()
+  check_overview(summary.overview(conversions), models)
+  files
 }
 
-test "the reports match a model" {
+// Each stands for a kind of row that the random companies have to produce often.
+const kinds_of_row: [Str] = [
+  ",settled,",
+  ",transferred,",
+  ",gained,",
+  ",lost,",
+  ",outside,",
+  ",has no postal code",
+  ",is outside every shape",
+  ",today's depot doesn't offer",
+  ",it touches no other",
+  ",it has a code whose",
+  ",no neighboring depot",
+  ",pocket repair,",
+  ",location,",
+  ",tie,",
+  ",all served customers,",
+  ",most customers,",
+  ",no customers,",
+  ",outside every shape,",
+  ",trade not offered,",
+  ",not offered",
+]
+
+test "the reports, the overview and the warnings match a model" {
   set_time_limit(120s)
-  var repaired_count = 0
+  var company_counts = Map.of(kinds_of_row, kind => (copy kind, 0))
   for seed in 0..1000 {
-    if check_against_model(random_company(seed)) { repaired_count += 1 }
+    files = check_against_model(random_company(seed))
+    for kind in kinds_of_row {
+      if files.any(file => file.text.contains(kind)) { company_counts.increment(kind) }
+    }
   }
 
-  expect repaired_count >= 200  // Otherwise the companies are too tame to test the repairs.
+  // Otherwise the companies are too tame to test that kind.
+  expect company_counts.filter((_, count) => count < 100).is_empty()
+  expect company_counts[",pocket repair,"] >= 200
+}
+
+// This lets `stet test --for` go on past the first thousand.
+test "any other company matches the model" (seed: u32) {
+  _ = check_against_model(random_company(seed))
 }
 
 test "the order of the rows doesn't change the tables" (seed: u16) {
