@@ -32,6 +32,9 @@ pub fn convert(inputs: Inputs, trade: Trade) -> Conversion {
   claim result.customers.map(each => each.customer)
     == inputs.customers.filter(customer => customer.trade == trade)
 
+  // Each is served today by the depots whose shapes for this trade cover them.
+  claim every each in result.customers { inputs.drawing.agrees_with(each, trade) }
+
   placed = inputs.customers
     .filter(customer => customer.trade == trade)
     .map(customer => inputs.drawing.place(customer, trade))

@@ -13,7 +13,26 @@ pub type Drawing { territories: List<Territory> }
 // shapes overlap there, and none if the customer is outside every shape.
 pub data Placed { customer: Customer, today: List<Depot> }
 
+// Whether one of the depot's shapes for the trade covers the point.
+pub spec fn Drawing.serves(self, depot: Depot, trade: Trade, point: Point) -> Bool {
+  any territory in @territories {
+    territory.depot == depot
+      and territory.trade == trade
+      and any polygon in territory.polygons { polygon.covers(point) }
+  }
+}
+
+// `today` has just the depots that the drawing shows there for the trade, each once.
+pub spec fn Drawing.agrees_with(self, placed: Placed, trade: Trade) -> Bool {
+  every depot: Depot {
+    placed.today.count_of(depot)
+      == if @serves(depot, trade, placed.customer.location) { 1 } else { 0 }
+  }
+}
+
 pub fn Drawing.place(self, customer: Customer, trade: Trade) -> Placed {
+  claim result.customer == customer and @agrees_with(result, trade)
+
   var today = List<Depot>()
   for territory in @territories {
     if territory.trade == trade and territory.polygons.any(each => each.covers(customer.location)) {
