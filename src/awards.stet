@@ -33,9 +33,33 @@ fn contenders(customers: [Placed], offers: Offers) -> Set<Depot> {
   found
 }
 
-// Returns the depot that serves the most customers here, of those that offer the trade. A tie goes
-// to the one with more customers under contract, and then to the first by name.
+// The counts give the code to the depot that serves the most of these customers, of those that
+// offer the trade. They give it to nobody only if none of those serves any.
+pub spec fn is_award(customers: [Placed], offers: Offers, awarded: Depot?) -> Bool {
+  depot = awarded else return every rival, _ in offers { votes(customers, rival) == 0 }
+  offers.has(depot)
+    and votes(customers, depot) > 0
+    and every rival, _ in offers { rival == depot or beats(customers, depot, rival) }
+}
+
+// A tie goes to the depot with more customers under contract, and then to the first by name.
+spec fn beats(customers: [Placed], depot: Depot, rival: Depot) -> Bool {
+  lead = votes(customers, depot) - votes(customers, rival)
+  contract_lead = contract_votes(customers, depot) - contract_votes(customers, rival)
+  if lead != 0 { lead > 0 } else if contract_lead != 0 { contract_lead > 0 } else { depot < rival }
+}
+
+// The claims count for themselves, so that a slip in the code's counting can't hide in them.
+spec fn votes(customers: [Placed], depot: Depot) -> Int {
+  customers.count(placed => placed.today.has(depot))
+}
+
+spec fn contract_votes(customers: [Placed], depot: Depot) -> Int {
+  customers.count(placed => placed.customer.has_contract and placed.today.has(depot))
+}
+
 pub fn winner(customers: [Placed], offers: Offers) -> Depot? {
+  claim is_award(customers, offers, result)
   claim if result is some(depot) { offers.has(depot) and served_count(customers, depot) > 0 }
   claim every rival, _ in offers {
     served_count(customers, rival)

@@ -39,16 +39,16 @@ pub fn Plan.new(customers: [Placed], known: [PostalCode], take offers: Offers) -
     code.customers == customers.filter(placed => placed.customer.code == name)
   }
 
-  claim every _, code in result.codes {
-    if code.depot is some(depot) {
-      every rival, _ in result.offers {
-        awards.served_count(code.customers, rival) <= awards.served_count(code.customers, depot)
-      }
-    }
-  }
+  claim every name in known { result.codes.has(name) }
+  claim every _, code in result.codes { awards.is_award(code.customers, result.offers, code.depot) }
 
+  groups = group_by_code(customers, known)
   var codes = Map<PostalCode, Code>()
-  for name, group in group_by_code(customers, known) {
+  for name, group in groups {
+    invariant every done, _ in groups { _rest.has(done) or codes.has(done) }
+    invariant every done, code in codes { groups.get(done) == code.customers }
+    invariant every _, code in codes { awards.is_award(code.customers, offers, code.depot) }
+
     codes[name] = Code { customers: group, depot: awards.winner(group, offers) }
   }
 
@@ -76,9 +76,19 @@ fn count_loads(codes: [Code]) -> Map<Depot, Int> {
 }
 
 fn group_by_code(customers: [Placed], known: [PostalCode]) -> Map<PostalCode, List<Placed>> {
+  claim every name in known { result.has(name) }
+  claim every placed in customers {
+    if placed.customer.code is some(name) { result.has(name) }
+  }
+
+  claim every name, group in result {
+    group == customers.filter(placed => placed.customer.code == name)
+  }
+
   var groups = Map<PostalCode, List<Placed>>()
   for name in known { groups[name] = [] }
   for at, placed in customers {
+    invariant every name in known { groups.has(name) }
     invariant every earlier in customers[..at] {
       if earlier.customer.code is some(name) { groups.has(name) }
     }
@@ -111,16 +121,39 @@ pub spec fn is_safe_change(before: Plan, after: Plan) -> Bool {
     }
 }
 
+pub spec fn is_lawful_for(plan: Plan, names: [PostalCode], depot: Depot) -> Bool {
+  every name in names {
+    plan.codes.get(name) is some(code) and awards.is_lawful(code.customers, plan.offers, depot)
+  }
+}
+
+pub spec fn customers_in(plan: Plan, names: [PostalCode]) -> Int {
+  names.sum(name => if plan.codes.get(name) is some(code) { code.customers.size } else { 0 })
+}
+
+// The depot offers the trade, and these codes would add no customers or leave it within capacity.
+pub spec fn fits(plan: Plan, names: [PostalCode], depot: Depot) -> Bool {
+  some(:at_most(limit)) = plan.offers.get(depot) else return plan.offers.has(depot)
+  customers_in(plan, names) == 0
+    or customers_of(plan.codes, depot) + customers_in(plan, names) <= limit
+}
+
 pub fn Plan.may_hold(self, names: [PostalCode], depot: Depot) -> Bool {
+  claim result == is_lawful_for(self, names, depot)
+
   names.all(name => awards.may_hold(@codes[name].customers, @offers, depot))
 }
 
 pub fn Plan.customer_count(self, names: [PostalCode]) -> Int {
+  claim result == customers_in(self, names)
+
   names.sum(name => @codes[name].customers.size)
 }
 
 // Even a depot that's over its capacity has room for codes with no customers.
 pub fn Plan.has_room(self, names: [PostalCode], depot: Depot) -> Bool {
+  claim result == fits(self, names, depot)
+
   incoming = @customer_count(names)
   capacity = @offers.get(depot) else return false
   match capacity {
@@ -133,6 +166,12 @@ pub fn Plan.has_room(self, names: [PostalCode], depot: Depot) -> Bool {
 pub fn Plan.transfer(edit self, names: [PostalCode], depot: Depot) -> Bool {
   claim is_safe_change(old self, self)
   claim result or identical(self, old self)
+  claim result == (is_lawful_for(old self, names, depot) and fits(old self, names, depot))
+
+  // The named codes end up with the depot, and every other code keeps its own.
+  claim every name: PostalCode {
+    @depot_of(name) == if result and names.has(name) { depot } else { (old self).depot_of(name) }
+  }
 
   if not @may_hold(names, depot) or not @has_room(names, depot) { return false }
   spec before = self
@@ -140,6 +179,10 @@ pub fn Plan.transfer(edit self, names: [PostalCode], depot: Depot) -> Bool {
     invariant identical(@offers, before.offers)
     invariant every other: PostalCode {
       @codes.get(other)?.customers == before.codes.get(other)?.customers
+    }
+
+    invariant every other: PostalCode {
+      @depot_of(other) == if names[..at].has(other) { depot } else { before.depot_of(other) }
     }
 
     invariant every other: Depot { other == depot or @load(other) <= before.load(other) }
@@ -158,6 +201,10 @@ fn Plan.assign(edit self, name: PostalCode, depot: Depot) {
   claim identical(@offers, old @offers)
   claim every other: PostalCode {
     @codes.get(other)?.customers == (old @codes).get(other)?.customers
+  }
+
+  claim every other: PostalCode {
+    @depot_of(other) == if other == name { depot } else { (old self).depot_of(other) }
   }
 
   claim every other: Depot { other == depot or @load(other) <= (old self).load(other) }
