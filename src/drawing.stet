@@ -18,7 +18,7 @@ pub spec fn Drawing.serves(self, depot: Depot, trade: Trade, point: Point) -> Bo
   any territory in @territories {
     territory.depot == depot
       and territory.trade == trade
-      and any polygon in territory.polygons { polygon.covers(point) }
+      and any polygon in territory.polygons { polygon.encloses(point) }
   }
 }
 
