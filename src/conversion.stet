@@ -53,21 +53,78 @@ fn known_codes(inputs: Inputs) -> List<PostalCode> {
   codes.keys()
 }
 
+// Every customer in the code, whatever their trade, placed by this trade's shapes.
+spec fn landmarks_of(name: PostalCode, all: [Customer], drawn: Drawing, trade: Trade) -> [Placed] {
+  all.filter(customer => customer.code == name).map(customer => drawn.place(customer, trade))
+}
+
 // A code with no customers in this trade would be a hole in a drawn territory, and could cut it in
 // two. The codes' outlines aren't given, but customers in other trades show where such a code lies,
 // so it's awarded by which of this trade's shapes they're in.
 fn award_empty_codes(edit draft: Plan, inputs: Inputs, trade: Trade) {
+  proved require every _, code in draft.codes {
+    not code.customers.is_empty() or code.depot is none
+  }
+
   claim plan.is_safe_change(old draft, draft)
 
+  // An empty code goes by its landmarks, and no other code is touched.
+  claim every name, code in (old draft).codes {
+    if code.customers.is_empty() {
+      awards.is_award(
+        landmarks_of(name, inputs.customers, inputs.drawing, trade),
+        draft.offers,
+        draft.depot_of(name),
+      )
+    } else {
+      draft.depot_of(name) == code.depot
+    }
+  }
+
+  landmarks = find_landmarks(draft, inputs, trade)
+  for name, others in landmarks {
+    invariant plan.is_safe_change(old draft, draft)
+    invariant every other: PostalCode {
+      if landmarks.get(other) is some(found) and not _rest.has(other) {
+        awards.is_award(found, draft.offers, draft.depot_of(other))
+      } else {
+        draft.depot_of(other) == (old draft).depot_of(other)
+      }
+    }
+
+    depot = awards.winner(others, draft.offers) else continue
+    if not draft.transfer([name], depot) { panic("any depot in the trade may take an empty code") }
+  }
+}
+
+fn find_landmarks(draft: Plan, inputs: Inputs, trade: Trade) -> Map<PostalCode, List<Placed>> {
+  claim every name, _ in result {
+    draft.codes.get(name) is some(code) and code.customers.is_empty()
+  }
+
+  claim every name, code in draft.codes {
+    if code.customers.is_empty() {
+      (result.get(name) else []) == landmarks_of(name, inputs.customers, inputs.drawing, trade)
+    }
+  }
+
   var landmarks = Map<PostalCode, List<Placed>>()
-  for customer in inputs.customers {
+  for at, customer in inputs.customers {
+    invariant every name, _ in landmarks {
+      draft.codes.get(name) is some(code) and code.customers.is_empty()
+    }
+
+    invariant every name, code in draft.codes {
+      if code.customers.is_empty() {
+        (landmarks.get(name) else [])
+          == landmarks_of(name, inputs.customers[..at], inputs.drawing, trade)
+      }
+    }
+
     if customer.code is some(name) and draft.codes[name].customers.is_empty() {
       landmarks.get_or_insert(name, []).push(inputs.drawing.place(customer, trade))
     }
   }
 
-  for name, others in landmarks {
-    depot = awards.winner(others, draft.offers) else continue
-    if not draft.transfer([name], depot) { panic("any depot in the trade may take an empty code") }
-  }
+  landmarks
 }

@@ -31,6 +31,7 @@ pub spec fn Drawing.agrees_with(self, placed: Placed, trade: Trade) -> Bool {
 }
 
 pub fn Drawing.place(self, customer: Customer, trade: Trade) -> Placed {
+  claim never panics
   claim result.customer == customer and @agrees_with(result, trade)
 
   var today = List<Depot>()
