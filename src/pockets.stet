@@ -1,47 +1,21 @@
-// A depot's codes form pieces, each of which is connected. The piece with the most customers is its
-// main territory, and each of the others is a pocket.
-import graph
+// A depot's piece with the most customers is its main territory, and each of the others is a
+// pocket.
 import ./awards
 import ./depots { Depot }
+import ./pieces { Piece }
 import ./plan { Plan }
 import ./postal_codes { Neighbors, PostalCode }
 
-// `codes` is sorted, and isn't empty.
-pub data Piece { depot: Depot, codes: List<PostalCode>, customer_count: Int }
-
-// Returns `starts`, and the codes that can be reached from them through codes that pass
-// `may_enter`.
-fn spread(
-  starts: [PostalCode],
-  neighbors: Neighbors,
-  may_enter: fn(PostalCode) -> Bool,
-) -> List<PostalCode> {
-  graph.reachable(starts, code => neighbors.touching(code).filter(may_enter)).keys()
-}
-
-fn find_pieces(current: Plan, neighbors: Neighbors) -> List<Piece> {
-  var pieces = List<Piece>(), seen = Set<PostalCode>()
-  for start, code in current.codes {
-    depot = code.depot else continue
-    if seen.has(start) { continue }
-    codes = spread([start], neighbors, next => current.depot_of(next) == depot).sorted()
-    seen.extend(codes)
-    pieces.push(Piece { depot, customer_count: current.customer_count(codes), codes })
-  }
-
-  pieces
-}
-
 // Returns the pockets, smallest first.
 pub fn find(current: Plan, neighbors: Neighbors) -> List<Piece> {
-  var pieces = find_pieces(current, neighbors)
-  pieces.sort_by(piece => (piece.customer_count, piece.codes.size, piece.codes[0][..]))
+  var ranked = pieces.find(current, neighbors)
+  ranked.sort_by(piece => (piece.customer_count, piece.codes.size, piece.codes[0][..]))
 
   var main_at = Map<Depot, Int>()
-  for at, piece in pieces { main_at[piece.depot] = at }
+  for at, piece in ranked { main_at[piece.depot] = at }
 
   var pockets = List<Piece>()
-  for at, piece in pieces {
+  for at, piece in ranked {
     if main_at[piece.depot] != at { pockets.push(piece) }
   }
 
@@ -122,7 +96,10 @@ fn join_main_territory(
   current: Plan,
   neighbors: Neighbors,
 ) {
-  joined =
-    spread(pocket.codes, neighbors, next => isolated.has(next) and current.depot_of(next) == taker)
+  joined = pieces.spread(
+    pocket.codes,
+    neighbors,
+    next => isolated.has(next) and current.depot_of(next) == taker,
+  )
   for code in joined { _ = isolated.swap_remove(code) }
 }

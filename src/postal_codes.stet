@@ -8,6 +8,10 @@ pub type PostalCode = Text
 pub fn normalize(written: Str) -> PostalCode { written.words().list().join(" ").upper_ascii() }
 
 pub type Neighbors { by_code: Map<PostalCode, List<PostalCode>> }
+  // Touching goes both ways.
+  claim every code, others in @by_code {
+    every other in others { @by_code.get(other) is some(back) and back.has(code) }
+  }
 
 pub fn Neighbors.new() -> Neighbors { Neighbors { by_code: Map() } }
 
@@ -25,10 +29,13 @@ pub fn read_neighbors(text: Str) -> Neighbors {
 
 // Joining a code to itself only adds it to the list.
 pub fn Neighbors.join(edit self, first: Str, second: Str) {
-  for (code, other) in [(first, second), (second, first)] {
-    edit touching = @by_code.get_or_insert(code, [])
-    if other != code { touching.push_unique(other) }
-  }
+  add_neighbor(edit @by_code, first, second)
+  add_neighbor(edit @by_code, second, first)
+}
+
+fn add_neighbor(edit by_code: Map<PostalCode, List<PostalCode>>, code: Str, other: Str) {
+  edit touching = by_code.get_or_insert(code, [])
+  if other != code { touching.push_unique(other) }
 }
 
 pub fn Neighbors.codes(self) -> List<PostalCode> { @by_code.keys() }
