@@ -6,17 +6,58 @@ import ./pieces { Piece }
 import ./plan { Plan }
 import ./postal_codes { Neighbors, PostalCode }
 
+// They're pieces, and each one's depot has another that's at least as large and isn't among them.
+spec fn are_pockets(pockets: [Piece], current: Plan, neighbors: Neighbors) -> Bool {
+  pieces.are_all_apart(pockets) and every pocket in pockets {
+    pieces.is_piece(pocket, current, neighbors) and any main: Piece {
+      pieces.is_piece(main, current, neighbors)
+        and main.depot == pocket.depot
+        and main.customer_count >= pocket.customer_count
+        and every other in pockets { pieces.are_apart(main, other) }
+    }
+  }
+}
+
 // Returns the pockets, smallest first.
 pub fn find(current: Plan, neighbors: Neighbors) -> List<Piece> {
+  claim are_pockets(result, current, neighbors)
+
   var ranked = pieces.find(current, neighbors)
   ranked.sort_by(piece => (piece.customer_count, piece.codes.size, piece.codes[0][..]))
 
+  prove every piece in ranked { pieces.is_piece(piece, current, neighbors) }
+  prove pieces.are_all_apart(ranked)
+  prove every j in 0..ranked.size {
+    every i in 0..j { ranked[i].customer_count <= ranked[j].customer_count }
+  }
+
   var main_at = Map<Depot, Int>()
-  for at, piece in ranked { main_at[piece.depot] = at }
+  for at, piece in ranked {
+    invariant every i in 0..at { main_at.get(ranked[i].depot) is some(last) and i <= last }
+    invariant every depot, last in main_at { 0 <= last < at and ranked[last].depot == depot }
+
+    main_at[piece.depot] = at
+  }
 
   var pockets = List<Piece>()
   for at, piece in ranked {
+    invariant pieces.are_all_apart(pockets)
+    invariant every pocket in pockets {
+      any i in 0..at { pocket == ranked[i] and main_at.get(pocket.depot) != i }
+    }
+
     if main_at[piece.depot] != at { pockets.push(piece) }
+  }
+
+  prove every _, last in main_at {
+    every other in pockets { pieces.are_apart(ranked[last], other) }
+  }
+
+  prove every pocket in pockets {
+    main_at.get(pocket.depot) is some(last)
+      and ranked[last].depot == pocket.depot
+      and ranked[last].customer_count >= pocket.customer_count
+      and pieces.is_piece(ranked[last], current, neighbors)
   }
 
   pockets
