@@ -1,5 +1,7 @@
 // A depot's piece with the most customers is its main territory, and each of the others is a
 // pocket.
+part proofs/pockets
+
 import ./awards
 import ./depots { Depot }
 import ./pieces { Piece }
@@ -72,6 +74,33 @@ pub table Obstacle | text: Str {
 pub type Verdict = move_to(Depot) | leave(Obstacle)
 pub data Ruling { pocket: Piece, verdict: Verdict }
 
+pub spec fn is_moved(name: PostalCode, rulings: [Ruling]) -> Bool {
+  any ruling in rulings {
+    ruling.verdict is :move_to(_) and ruling.pocket.codes.has(name)
+  }
+}
+
+// All of the pocket's codes are where the ruling says.
+spec fn is_carried_out(ruling: Ruling, after: Plan) -> Bool {
+  holder = if ruling.verdict is :move_to(taker) { taker } else { ruling.pocket.depot }
+  every name in ruling.pocket.codes { after.depot_of(name) == holder }
+}
+
+// The rulings are about pockets of `before`, each at most once, and their moves are all that
+// changed.
+pub spec fn account_for(
+  rulings: [Ruling],
+  before: Plan,
+  after: Plan,
+  neighbors: Neighbors,
+) -> Bool {
+  are_pockets(rulings.map(ruling => ruling.pocket), before, neighbors)
+    and (every ruling in rulings { is_carried_out(ruling, after) })
+    and every name: PostalCode {
+      is_moved(name, rulings) or after.depot_of(name) == before.depot_of(name)
+    }
+}
+
 // Only a main territory may take a pocket, since another pocket would still be isolated. Of the
 // depots that can, it goes to the one that serves most of its customers today, then to the one that
 // it touches most, and then to the first by name.
@@ -101,6 +130,7 @@ fn judge(pocket: Piece, current: Plan, neighbors: Neighbors, isolated: Set<Posta
 // made, and then the pockets that are left.
 pub fn repair(edit current: Plan, neighbors: Neighbors) -> List<Ruling> {
   claim plan.is_safe_change(old current, current)
+  claim account_for(result, old current, current, neighbors)
 
   pockets = find(current, neighbors)
   var isolated = Set.of(pockets.flat_map(pocket => pocket.codes)), moves = List<Ruling>()
@@ -109,15 +139,28 @@ pub fn repair(edit current: Plan, neighbors: Neighbors) -> List<Ruling> {
   // territories only grow, so each pocket moves at most once.
   loop {
     invariant plan.is_safe_change(old current, current)
+    invariant are_moves_so_far(moves, pockets, old current, current, isolated)
 
     moves_before = moves.size
     var left = List<Ruling>()
-    for pocket in pockets {
+    for at, pocket in pockets {
+      invariant plan.is_safe_change(old current, current)
+      invariant are_moves_so_far(moves, pockets, old current, current, isolated)
+      invariant are_rulings_on(left, pockets[..at]) and moves.size >= moves_before
+      invariant every ruling in left {
+        ruling.verdict is :leave(_)
+          and (moves.size > moves_before or isolated.has(ruling.pocket.codes[0]))
+      }
+
       if not isolated.has(pocket.codes[0]) { continue }
       verdict = judge(pocket, current, neighbors, isolated)
       match verdict {
-        :leave(_) => left.push(Ruling { pocket, verdict })
+        :leave(_) => {
+          proof one_more_ruling(left, Ruling { pocket, verdict }, pockets, at)
+          left.push(Ruling { pocket, verdict })
+        }
         :move_to(taker) => {
+          proof isolated_is_unmoved(pocket, moves, pockets, old current, current, isolated)
           if not current.transfer(pocket.codes, taker) { panic("judge asks the plan first") }
           join_main_territory(edit isolated, pocket, taker, current, neighbors)
           moves.push(Ruling { pocket, verdict })
@@ -125,7 +168,18 @@ pub fn repair(edit current: Plan, neighbors: Neighbors) -> List<Ruling> {
       }
     }
 
-    if moves.size == moves_before { return moves + left }
+    if moves.size == moves_before {
+      proof last_pass_accounts_for_all(
+        moves,
+        left,
+        pockets,
+        old current,
+        current,
+        isolated,
+        neighbors,
+      )
+      return moves + left
+    }
   }
 }
 
@@ -137,6 +191,8 @@ fn join_main_territory(
   current: Plan,
   neighbors: Neighbors,
 ) {
+  claim every name in isolated { (old isolated).has(name) and not pocket.codes.has(name) }
+
   joined = pieces.spread(
     pocket.codes,
     neighbors,
