@@ -131,6 +131,11 @@ pub spec fn customers_in(plan: Plan, names: [PostalCode]) -> Int {
   names.sum(name => if plan.codes.get(name) is some(code) { code.customers.size } else { 0 })
 }
 
+pub spec fn is_within_capacity(plan: Plan, depot: Depot) -> Bool {
+  some(:at_most(limit)) = plan.offers.get(depot) else return true
+  customers_of(plan.codes, depot) <= limit
+}
+
 // The depot offers the trade, and these codes would add no customers or leave it within capacity.
 pub spec fn fits(plan: Plan, names: [PostalCode], depot: Depot) -> Bool {
   some(:at_most(limit)) = plan.offers.get(depot) else return plan.offers.has(depot)
@@ -167,6 +172,7 @@ pub fn Plan.transfer(edit self, names: [PostalCode], depot: Depot) -> Bool {
   claim is_safe_change(old self, self)
   claim result or identical(self, old self)
   claim result == (is_lawful_for(old self, names, depot) and fits(old self, names, depot))
+  claim if result and customers_in(old self, names) > 0 { is_within_capacity(self, depot) }
 
   // The named codes end up with the depot, and every other code keeps its own.
   claim every name: PostalCode {

@@ -101,13 +101,37 @@ pub spec fn account_for(
     }
 }
 
+// A pocket that moved went to another depot, and touches more of that depot's territory. If it
+// brought any customers, that depot is within its capacity.
+pub spec fn is_sound(ruling: Ruling, after: Plan, neighbors: Neighbors) -> Bool {
+  :move_to(taker) = ruling.verdict else return true
+  taker != ruling.pocket.depot
+    and (ruling.pocket.customer_count == 0 or plan.is_within_capacity(after, taker))
+    and any code in ruling.pocket.codes {
+      any next in neighbors.touching(code) {
+        not ruling.pocket.codes.has(next) and after.depot_of(next) == taker
+      }
+    }
+}
+
 // Only a main territory may take a pocket, since another pocket would still be isolated. Of the
 // depots that can, it goes to the one that serves most of its customers today, then to the one that
 // it touches most, and then to the first by name.
 fn judge(pocket: Piece, current: Plan, neighbors: Neighbors, isolated: Set<PostalCode>) -> Verdict {
+  proved require every name in pocket.codes { isolated.has(name) }
+  claim if result is :move_to(taker) { touches_main(pocket, taker, current, neighbors, isolated) }
+
   var borders = Map<Depot, Int>()
   for code in pocket.codes {
+    invariant every depot, _ in borders {
+      touches_main(pocket, depot, current, neighbors, isolated)
+    }
+
     for next in neighbors.touching(code) {
+      invariant every depot, _ in borders {
+        touches_main(pocket, depot, current, neighbors, isolated)
+      }
+
       if not isolated.has(next) and current.depot_of(next) is some(depot) {
         borders.increment(depot)
       }
@@ -126,61 +150,73 @@ fn judge(pocket: Piece, current: Plan, neighbors: Neighbors, isolated: Set<Posta
   :move_to(best else return :leave(:no_room))
 }
 
+// How far a repair has come. `isolated` has the codes that are still cut off from a main territory.
+data Progress {
+  pockets: ProofOnly<List<Piece>>,
+  before: ProofOnly<Plan>,
+  isolated: Set<PostalCode>,
+  moves: List<Ruling> = [],
+}
+
 // Moves each pocket that a neighbor can take whole. Returns the moves in the order that they were
 // made, and then the pockets that are left.
 pub fn repair(edit current: Plan, neighbors: Neighbors) -> List<Ruling> {
   claim plan.is_safe_change(old current, current)
   claim account_for(result, old current, current, neighbors)
+  claim every ruling in result { is_sound(ruling, current, neighbors) }
 
   pockets = find(current, neighbors)
-  var isolated = Set.of(pockets.flat_map(pocket => pocket.codes)), moves = List<Ruling>()
+  var progress = Progress {
+    pockets: proof_only(pockets),
+    before: proof_only(current),
+    isolated: Set.of(pockets.flat_map(pocket => pocket.codes)),
+  }
+
+  prove every name: PostalCode {
+    progress.isolated.has(name) == any pocket in pockets { pocket.codes.has(name) }
+  }
 
   // A move frees capacity and extends a main territory, so it may unblock an earlier pocket. Main
   // territories only grow, so each pocket moves at most once.
   loop {
-    invariant plan.is_safe_change(old current, current)
-    invariant are_moves_so_far(moves, pockets, old current, current, isolated)
+    invariant progress.pockets == pockets and identical(progress.before, old current)
+    invariant progress.is_on_track(current, neighbors)
 
-    moves_before = moves.size
+    moves_before = progress.moves.size
     var left = List<Ruling>()
     for at, pocket in pockets {
-      invariant plan.is_safe_change(old current, current)
-      invariant are_moves_so_far(moves, pockets, old current, current, isolated)
-      invariant are_rulings_on(left, pockets[..at]) and moves.size >= moves_before
-      invariant every ruling in left {
-        ruling.verdict is :leave(_)
-          and (moves.size > moves_before or isolated.has(ruling.pocket.codes[0]))
-      }
+      invariant progress.pockets == pockets and identical(progress.before, old current)
+      invariant progress.is_on_track(current, neighbors)
+      invariant are_rulings_on(left, pockets[..at]) and progress.moves.size >= moves_before
+      invariant progress.moves.size > moves_before or progress.still_leaves(left)
 
-      if not isolated.has(pocket.codes[0]) { continue }
-      verdict = judge(pocket, current, neighbors, isolated)
+      if not progress.isolated.has(pocket.codes[0]) { continue }
+      proof isolated_is_whole(progress, pocket, current, neighbors)
+      verdict = judge(pocket, current, neighbors, progress.isolated)
+      proof one_more_ruling(left, Ruling { pocket, verdict }, pockets, at)
       match verdict {
-        :leave(_) => {
-          proof one_more_ruling(left, Ruling { pocket, verdict }, pockets, at)
-          left.push(Ruling { pocket, verdict })
-        }
-        :move_to(taker) => {
-          proof isolated_is_unmoved(pocket, moves, pockets, old current, current, isolated)
-          if not current.transfer(pocket.codes, taker) { panic("judge asks the plan first") }
-          join_main_territory(edit isolated, pocket, taker, current, neighbors)
-          moves.push(Ruling { pocket, verdict })
-        }
+        :leave(_) => left.push(Ruling { pocket, verdict })
+        :move_to(taker) => progress.move(edit current, pocket, taker, neighbors)
       }
     }
 
-    if moves.size == moves_before {
-      proof last_pass_accounts_for_all(
-        moves,
-        left,
-        pockets,
-        old current,
-        current,
-        isolated,
-        neighbors,
-      )
-      return moves + left
+    if progress.moves.size == moves_before {
+      proof last_pass_accounts_for_all(progress, left, current, neighbors)
+      return progress.moves + left
     }
   }
+}
+
+fn Progress.move(edit self, edit current: Plan, pocket: Piece, taker: Depot, neighbors: Neighbors) {
+  proved require @is_on_track(current, neighbors) and @is_isolated(pocket) and @pockets.has(pocket)
+  proved require touches_main(pocket, taker, current, neighbors, @isolated)
+  claim @pockets == old @pockets and identical(@before, old @before)
+  claim @is_on_track(current, neighbors) and @moves.size > old @moves.size
+
+  if not current.transfer(pocket.codes, taker) { panic("judge asks the plan first") }
+  join_main_territory(edit @isolated, pocket, taker, current, neighbors)
+  @moves.push(Ruling { pocket, verdict: :move_to(taker) })
+  proof move_stays_on_track(old self, self, pocket, taker, old current, current, neighbors)
 }
 
 // A pocket that has moved also reconnects any of the taker's own pockets that it touches.
@@ -191,12 +227,18 @@ fn join_main_territory(
   current: Plan,
   neighbors: Neighbors,
 ) {
-  claim every name in isolated { (old isolated).has(name) and not pocket.codes.has(name) }
+  claim is_joined(pocket, taker, current, neighbors, old isolated, isolated)
 
   joined = pieces.spread(
     pocket.codes,
     neighbors,
     next => isolated.has(next) and current.depot_of(next) == taker,
   )
-  for code in joined { _ = isolated.swap_remove(code) }
+  for at, code in joined {
+    invariant every name: PostalCode {
+      isolated.has(name) == ((old isolated).has(name) and not joined[..at].has(name))
+    }
+
+    _ = isolated.swap_remove(code)
+  }
 }

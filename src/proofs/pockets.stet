@@ -8,23 +8,81 @@ spec fn are_rulings_on(rulings: [Ruling], pockets: [Piece]) -> Bool {
   }
 }
 
-// The moves have been made and nothing else has changed. A pocket that moved is no longer isolated.
-spec fn are_moves_so_far(
-  moves: [Ruling],
-  pockets: [Piece],
-  before: Plan,
+// The pocket touches one of the depot's codes that isn't isolated.
+spec fn touches_main(
+  pocket: Piece,
+  depot: Depot,
   current: Plan,
+  neighbors: Neighbors,
   isolated: Set<PostalCode>,
 ) -> Bool {
-  are_rulings_on(moves, pockets)
-    and (every move in moves {
-      move.verdict is :move_to(_)
-        and is_carried_out(move, current)
-        and every name in move.pocket.codes { not isolated.has(name) }
-    })
-    and every name: PostalCode {
-      is_moved(name, moves) or current.depot_of(name) == before.depot_of(name)
+  any code in pocket.codes {
+    any next in neighbors.touching(code) {
+      not isolated.has(next) and not pocket.codes.has(next) and current.depot_of(next) == depot
     }
+  }
+}
+
+// The pocket is no longer isolated, and nor are the taker's codes that it leads to. The rest are.
+spec fn is_joined(
+  pocket: Piece,
+  taker: Depot,
+  current: Plan,
+  neighbors: Neighbors,
+  was: Set<PostalCode>,
+  now: Set<PostalCode>,
+) -> Bool {
+  every name in now {
+    was.has(name) and not pocket.codes.has(name) and every next in neighbors.touching(name) {
+      if was.has(next) and not now.has(next) {
+        current.depot_of(name) != taker
+          and (pocket.codes.has(next) or current.depot_of(next) == taker)
+      }
+    }
+  }
+}
+
+spec fn Progress.is_isolated(self, pocket: Piece) -> Bool {
+  pocket.codes.size > 0 and @isolated.has(pocket.codes[0])
+}
+
+spec fn Progress.still_leaves(self, left: [Ruling]) -> Bool {
+  every ruling in left { ruling.verdict is :leave(_) and @is_isolated(ruling.pocket) }
+}
+
+// What holds between one move and the next.
+spec fn Progress.is_on_track(self, current: Plan, neighbors: Neighbors) -> Bool {
+  are_pockets(@pockets, @before, neighbors)
+    and plan.is_safe_change(@before, current)
+    and are_rulings_on(@moves, @pockets)
+    and (every move in @moves { @has_made(move, current, neighbors) })
+    and @has_changed_only_moves(current)
+    and @isolates_whole_pieces(current, neighbors)
+}
+
+// No later move can undo this one, since only isolated codes move.
+spec fn Progress.has_made(self, move: Ruling, current: Plan, neighbors: Neighbors) -> Bool {
+  :move_to(taker) = move.verdict else return false
+  taker != move.pocket.depot
+    and (every name in move.pocket.codes {
+      current.depot_of(name) == taker and not @isolated.has(name)
+    })
+    and (move.pocket.customer_count == 0 or plan.is_within_capacity(current, taker))
+    and touches_main(move.pocket, taker, current, neighbors, @isolated)
+}
+
+spec fn Progress.has_changed_only_moves(self, current: Plan) -> Bool {
+  every name: PostalCode {
+    is_moved(name, @moves) or current.depot_of(name) == @before.depot_of(name)
+  }
+}
+
+spec fn Progress.isolates_whole_pieces(self, current: Plan, neighbors: Neighbors) -> Bool {
+  every name in @isolated {
+    every next in neighbors.touching(name) {
+      current.depot_of(next) != current.depot_of(name) or @isolated.has(next)
+    }
+  }
 }
 
 proof fn one_more_ruling(rulings: [Ruling], next: Ruling, pockets: [Piece], at: Int) {
@@ -34,53 +92,89 @@ proof fn one_more_ruling(rulings: [Ruling], next: Ruling, pockets: [Piece], at: 
 }
 
 proof fn isolated_is_unmoved(
+  progress: Progress,
   pocket: Piece,
-  moves: [Ruling],
-  pockets: [Piece],
-  before: Plan,
   current: Plan,
-  isolated: Set<PostalCode>,
+  neighbors: Neighbors,
 ) {
-  require pieces.are_all_apart(pockets) and pockets.has(pocket)
-  require pocket.codes.size > 0 and isolated.has(pocket.codes[0])
-  require are_moves_so_far(moves, pockets, before, current, isolated)
-  claim every move in moves {
+  require progress.is_on_track(current, neighbors)
+  require progress.pockets.has(pocket) and progress.is_isolated(pocket)
+  claim every move in progress.moves {
     pieces.are_apart(move.pocket, pocket) and pieces.are_apart(pocket, move.pocket)
   }
 
-  claim every name in pocket.codes { current.depot_of(name) == before.depot_of(name) }
+  claim every name in pocket.codes { current.depot_of(name) == pocket.depot }
+}
+
+// A pocket is connected, so its first code tells for all of them.
+proof fn isolated_is_whole(progress: Progress, pocket: Piece, current: Plan, neighbors: Neighbors) {
+  require progress.is_on_track(current, neighbors)
+  require progress.pockets.has(pocket) and progress.is_isolated(pocket)
+  claim every name in pocket.codes { progress.isolated.has(name) }
+
+  isolated_is_unmoved(progress, pocket, current, neighbors)
+  prove pieces.is_connected(pocket.codes, neighbors)
+  prove not pieces.is_cut_by(pocket.codes, progress.isolated, neighbors)
+}
+
+proof fn move_stays_on_track(
+  was: Progress,
+  now: Progress,
+  pocket: Piece,
+  taker: Depot,
+  earlier: Plan,
+  current: Plan,
+  neighbors: Neighbors,
+) {
+  require was.is_on_track(earlier, neighbors)
+    and was.pockets.has(pocket)
+    and was.is_isolated(pocket)
+  require touches_main(pocket, taker, earlier, neighbors, was.isolated)
+  require plan.is_safe_change(earlier, current)
+  require plan.customers_in(earlier, pocket.codes) == 0 or plan.is_within_capacity(current, taker)
+  require every name: PostalCode {
+    current.depot_of(name) == if pocket.codes.has(name) { taker } else { earlier.depot_of(name) }
+  }
+
+  require now.pockets == was.pockets and identical(now.before, was.before)
+  require now.moves == was.moves + [Ruling { pocket, verdict: :move_to(taker) }]
+  require is_joined(pocket, taker, current, neighbors, was.isolated, now.isolated)
+  claim now.is_on_track(current, neighbors)
+
+  isolated_is_unmoved(was, pocket, earlier, neighbors)
+  isolated_is_whole(was, pocket, earlier, neighbors)
+  prove plan.is_safe_change(now.before, current)
+  prove are_rulings_on(now.moves, now.pockets)
+  prove plan.customers_in(earlier, pocket.codes) == pocket.customer_count
+  prove taker != pocket.depot
+  prove now.has_made(Ruling { pocket, verdict: :move_to(taker) }, current, neighbors)
+  prove every move in was.moves { now.has_made(move, current, neighbors) }
+  prove now.has_changed_only_moves(current)
+  prove now.isolates_whole_pieces(current, neighbors)
 }
 
 proof fn last_pass_accounts_for_all(
-  moves: [Ruling],
+  progress: Progress,
   left: [Ruling],
-  pockets: [Piece],
-  before: Plan,
   current: Plan,
-  isolated: Set<PostalCode>,
   neighbors: Neighbors,
 ) {
-  require are_pockets(pockets, before, neighbors) and are_rulings_on(left, pockets)
-  require are_moves_so_far(moves, pockets, before, current, isolated)
-  require every ruling in left {
-    ruling.verdict is :leave(_)
-      and ruling.pocket.codes.size > 0
-      and isolated.has(ruling.pocket.codes[0])
-  }
-
-  claim account_for(moves + left, before, current, neighbors)
+  require progress.is_on_track(current, neighbors)
+  require progress.still_leaves(left) and are_rulings_on(left, progress.pockets)
+  claim account_for(progress.moves + left, progress.before, current, neighbors)
+  claim every ruling in progress.moves + left { is_sound(ruling, current, neighbors) }
 
   prove every ruling in left {
-    is_carried_out(ruling, current) and every move in moves {
+    is_carried_out(ruling, current) and every move in progress.moves {
       pieces.are_apart(move.pocket, ruling.pocket) and pieces.are_apart(ruling.pocket, move.pocket)
     }
   } by {
-    isolated_is_unmoved(ruling.pocket, moves, pockets, before, current, isolated)
+    isolated_is_unmoved(progress, ruling.pocket, current, neighbors)
   }
 
-  prove are_rulings_on(moves + left, pockets)
+  prove are_rulings_on(progress.moves + left, progress.pockets)
 
-  rulings_are_about_pockets(moves + left, pockets, before, neighbors)
+  rulings_are_about_pockets(progress.moves + left, progress.pockets, progress.before, neighbors)
 }
 
 proof fn rulings_are_about_pockets(
