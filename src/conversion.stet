@@ -1,7 +1,8 @@
 // Takes one trade from its drawing to its plan.
 import ./awards
+import ./changes
 import ./customers { Customer }
-import ./depots { Depots }
+import ./depots { Depot, Depots }
 import ./drawing { Drawing, Placed }
 import ./plan { Plan }
 import ./pockets { Ruling }
@@ -15,7 +16,13 @@ pub data Inputs {
   neighbors: Neighbors,
 }
 
-pub data Conversion { trade: Trade, customers: List<Placed>, plan: Plan, rulings: List<Ruling> }
+pub data Conversion {
+  trade: Trade,
+  customers: List<Placed>,
+  awarded: ProofOnly<Plan>,  // The plan before any pocket was repaired.
+  plan: Plan,
+  rulings: List<Ruling>,
+}
 
 pub fn Conversion.moves(self) -> List<Ruling> {
   @rulings.filter(ruling => ruling.verdict is :move_to(_))
@@ -28,20 +35,70 @@ pub fn convert(inputs: Inputs, trade: Trade) -> Conversion {
     code.customers == result.customers.filter(each => each.customer.code == name)
   }
 
-  // No customer is dropped.
+  // No customer is dropped, and nor is any customer's code.
   claim result.customers.map(each => each.customer)
     == inputs.customers.filter(customer => customer.trade == trade)
+  claim every each in result.customers {
+    if each.customer.code is some(name) { result.plan.codes.has(name) }
+  }
 
   // Each is served today by the depots whose shapes for this trade cover them.
   claim every each in result.customers { inputs.drawing.agrees_with(each, trade) }
+
+  // Each code is first awarded by its counts, or if it has no customers, by its landmarks.
+  claim every name, code in result.awarded.codes {
+    awards.is_award(voters_of(name, code, inputs, trade), result.plan.offers, code.depot)
+  }
+
+  // After that only the listed pockets move, each to a depot that it touches and that has room.
+  claim pockets.account_for(result.rulings, result.awarded, result.plan, inputs.neighbors)
+  claim every ruling in result.rulings { pockets.is_sound(ruling, result.plan, inputs.neighbors) }
+  claim plan.is_safe_change(result.awarded, result.plan)
 
   placed = inputs.customers
     .filter(customer => customer.trade == trade)
     .map(customer => inputs.drawing.place(customer, trade))
   var draft = Plan(placed, known_codes(inputs), inputs.depots.offers(trade))
   award_empty_codes(edit draft, inputs, trade)
+  awarded: ProofOnly<Plan> = proof_only(draft)
   rulings = pockets.repair(edit draft, inputs.neighbors)
-  Conversion { trade, customers: placed, plan: draft, rulings }
+  Conversion { trade, customers: placed, awarded, plan: draft, rulings }
+}
+
+spec fn voters_of(name: PostalCode, code: plan.Code, inputs: Inputs, trade: Trade) -> [Placed] {
+  if code.customers.is_empty() {
+    landmarks_of(name, inputs.customers, inputs.drawing, trade)
+  } else {
+    code.customers
+  }
+}
+
+// The harm that a conversion must never do, whatever the rules for awards and repairs may be.
+pub proof fn spares_customers(inputs: Inputs, trade: Trade, placed: Placed, depot: Depot) {
+  spec converted = convert(inputs, trade)
+  spec after = changes.depot_after(placed, converted.plan)
+  spec in_code = converted.customers.filter(each => each.customer.code == placed.customer.code)
+
+  require converted.customers.has(placed) and placed.customer.code is not none
+  require placed.today.has(depot) and inputs.depots.offers(trade).has(depot)
+
+  // Someone who has a postal code, and whose depot offers the trade, is never left without one.
+  claim after is some(next) and inputs.depots.offers(trade).has(next)
+
+  // If their depot serves everyone in the code that anyone serves, they aren't transferred.
+  claim if every each in in_code { each.today.is_empty() or each.today.has(depot) } {
+    after is some(next) and placed.today.has(next)
+  }
+
+  if placed.customer.code is some(name) {
+    prove converted.plan.codes.has(name)
+    prove converted.plan.codes[name].customers == in_code
+    prove in_code.has(placed)
+    prove converted.plan.offers.has(depot)
+    prove awards.served_count(converted.plan.codes[name].customers, depot) > 0
+    prove converted.plan.codes[name].depot is not none
+    prove after == converted.plan.codes[name].depot
+  }
 }
 
 fn known_codes(inputs: Inputs) -> List<PostalCode> {
