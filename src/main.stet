@@ -24,6 +24,10 @@ data Options {
 
 Options is cli.Cli { out as "--out FOLDER" }
 
+// Nothing else is written or removed.
+claim never uses files except [files.read, output.save]
+claim never uses output.save except [run]
+
 table Trouble | exit_code: u8 {
   bad_input   | 1
   bad_path    | 2
@@ -64,6 +68,10 @@ fn check_replaceable(options: Options, files: [Report]) {
   if output.find_stranger(options.out.path(), files) is some(name) { fail holds(options.out, name) }
 }
 
+spec fn is_found_outside(input: cli.File, folder: Path) -> Bool {
+  io.is_within(input.path(), folder) returned false
+}
+
 fn holds(folder: cli.File, name: Str) -> Failure {
   Failure {
     trouble: :bad_path,
@@ -72,7 +80,21 @@ fn holds(folder: cli.File, name: Str) -> Failure {
 }
 
 fn run(options: Options) {
-  claim before output.save(_, _) { check_replaceable returned _ }
+  // It saves at most once, to --out, and only after finding no input and no stranger's file there.
+  claim output.save.calls.size <= 1
+  claim before output.save(folder, saved) {
+    folder == options.out.path()
+      and is_found_outside(options.shapes, folder)
+      and is_found_outside(options.depots, folder)
+      and is_found_outside(options.customers, folder)
+      and is_found_outside(options.neighbors, folder)
+      and output.find_stranger(folder, saved) returned none
+  }
+
+  // A run that succeeds has saved the reports.
+  claim if succeeds {
+    any output.save(_, saved) returned _ { reports.every_report returned saved }
+  }
 
   inputs = read_inputs(options)
   conversions = Trade.all.map(trade => conversion.convert(inputs, trade))

@@ -216,10 +216,13 @@ test "a folder that holds something else is left alone" with scenarios {
 test "an input isn't overwritten, even if it's named like a report" with scenarios {
   with_tool(() => {
     expect run_command(command).exit_code == 0
-    write_file("out/heating.csv", depot_rows)
-    expect run_command(command.replace("--depots depots", "--depots out/heating.csv")).exit_code
-      == 2
-    expect read_file("out/heating.csv") == depot_rows
+    input = each("shapes", "depots", "customers", "neighbors")
+    text = read_file(input) else panic("with_tool writes each input")
+    write_file("out/heating.csv", text)
+    message = "postalize: out holds out/heating.csv, so give --out a folder of its own\n"
+    expect run_command(command.replace("--{input} {input}", "--{input} out/heating.csv"))
+      == CommandResult { exit_code: 2, stderr: message }
+    expect read_file("out/heating.csv") == text
     expect run_command("{inputs} --out depots").exit_code == 2
     expect read_file("depots") == depot_rows
   })

@@ -35,3 +35,18 @@ diff expected empty/heating.csv
 expect_exit 2 .
 expect_exit 2 expected
 diff expected result/heating.csv
+
+# Nor is a folder or a link that's named like a report.
+mkdir -p nested/codes.csv linked
+echo mine > nested/codes.csv/notes
+ln -s ../expected linked/codes.csv
+expect_exit 2 nested
+expect_exit 2 linked
+[ "$(cat nested/codes.csv/notes)" = mine ]
+[ -L linked/codes.csv ]
+
+# Nor is an input that's in the folder, but is named through a link.
+mv depots.csv result/loads.csv
+ln -s result/loads.csv depots.csv
+expect_exit 2 result
+grep -qx 'West,heating,' result/loads.csv
