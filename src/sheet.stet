@@ -5,31 +5,45 @@ import unicode
 // Something in an input file that its author has to mend. The message says where it is.
 pub data Mistake { message: Text }
 
-pub type Row { reader: csv.Reader }
+pub type Row { reader: csv.Reader, names: List<Text> }
 
 // Calls `handle` for each row below the header, apart from those whose cells are all blank.
 pub fn each_row(text: Str, columns: [Str], handle: fn(Row) fails Mistake) fails Mistake {
-  var row = Row { reader: open(text) catch e { fail Mistake { message: "{e}" } } }
+  var row = open(text) catch e { fail Mistake { message: "{e}" } }
   for column in columns {
-    if not row.reader.names.has(column) {
-      fail Mistake { message: "the first row has no column called {column}" }
+    match row.names.count(name => name == column) {
+      0 => fail Mistake { message: "the first row has no column called {column}" }
+      1 => {}
+      else => fail Mistake { message: "the first row has two columns called {column}" }
     }
   }
 
-  while row.reader.next() catch e { fail Mistake { message: "{e}" } } {
+  while row.next() catch e { fail Mistake { message: "{e}" } } {
     if not row.reader.row.all(cell => cell.is_blank()) { handle(row) }
   }
 }
 
-fn open(text: Str) -> csv.Reader {
-  var reader = csv.named_reader(text, csv.guess_separator(text))
-  reader.rename_columns(name => name.trim().lower_ascii().replace(" ", "_"))
-  reader
+// `csv.named_reader` would refuse two columns with one name, even if neither is needed.
+fn open(text: Str) -> Row {
+  var reader = csv.reader(text, csv.guess_separator(text))
+  _ = reader.next()
+  names = reader.row.map(name => name.trim().lower_ascii().replace(" ", "_"))
+  Row { reader, names }
+}
+
+fn Row.next(edit self) -> Bool {
+  if not @reader.next() { return false }
+  if @reader.row.size != @names.size {
+    fail csv.ParseError { line: @reader.line, kind: :wrong_cell_count }
+  }
+
+  true
 }
 
 // `column` has to be one of those that were passed to `each_row`.
 pub fn Row.optional(self, column: Str) -> Str? {
-  cell = unicode.trim(@reader.get(column) else panic("each_row checks the header"))
+  at = @names.find_where(name => name == column) else panic("each_row checks the header")
+  cell = unicode.trim(@reader.row[at])
   if cell.is_empty() { none } else { cell }
 }
 
@@ -56,4 +70,17 @@ expect names_in("id,full_name\n1,Ann\n2, \n") fails Mistake {
 
 expect names_in("id\n1\n") fails Mistake { message: "the first row has no column called full_name" }
 expect names_in("") fails Mistake { .. }
-expect names_in("id,full_name\n1,Ann,extra\n") fails Mistake { .. }
+
+test "a row with too many cells or too few is refused" {
+  expect names_in("id,full_name\n1,Ann\n{each("2,Bo,extra", "2")}\n") fails Mistake {
+    message: "a row has a different number of cells than the header, on line 3",
+  }
+}
+
+test "the other columns are ignored, even if they share a name" {
+  expect names_in("{each("note,note", "Note,note")},full_name\n1,2,Ann\n") == ["Ann"]
+}
+
+expect names_in("full_name,Full Name\nAnn,Bo\n") fails Mistake {
+  message: "the first row has two columns called full_name",
+}
