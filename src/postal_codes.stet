@@ -1,11 +1,12 @@
 // Postal codes, and which of them touch.
+import unicode
 import ./sheet
 
 // It's text and not a number, so leading zeros count.
 pub type PostalCode = Text
 
 // Returns the one spelling that's used for a code: capitals, with single spaces.
-pub fn normalize(written: Str) -> PostalCode { written.words().list().join(" ").upper_ascii() }
+pub fn normalize(written: Str) -> PostalCode { unicode.upper(unicode.words(written).join(" ")) }
 
 pub type Neighbors { by_code: Map<PostalCode, List<PostalCode>> }
   // Touching goes both ways.
@@ -46,6 +47,9 @@ pub fn Neighbors.has(self, code: Str) -> Bool { @by_code.has(code) }
 pub fn Neighbors.touching(self, code: Str) -> [PostalCode] { @by_code.get(code) else [] }
 
 expect normalize(" sw1a  1aa") == "SW1A 1AA" and normalize("02134") == "02134"
+
+// A code that's pasted from a web page often has a no-break space.
+expect normalize("SW1A\u{a0}1AA") == "SW1A 1AA" and normalize("é1") == normalize("É1")
 
 test "a pair counts both ways, however often it's listed" {
   neighbors = read_neighbors("postal_code,neighbor\na,b\nB,A\nb,c\nc,c\nd,\n")
