@@ -8,6 +8,18 @@ test "a customer has a row for each trade, and may lack a postal code" {
   ]
 }
 
+fn only_customer(row: Str) -> Customer { read("{header}{row}")[0] }
+
+test "each way to say yes or no to a contract is understood" {
+  expect only_customer("c,heating,1,0,0,{each("yes", "Y", "TRUE", "1")}").has_contract
+  expect not only_customer("c,heating,1,0,0,{each("No", "n", "false", "0")}").has_contract
+}
+
+test "a location is rounded to seven decimal places" {
+  expect only_customer("c,heating,1,0.00000014,-0.00000016,no").location == Point { x: -2, y: 1 }
+  expect only_customer("c,heating,1,0.00000016,-0.00000014,no").location == Point { x: -1, y: 2 }
+}
+
 fn mistake_in(rows: Str) -> Text {
   _ = read("{header}{rows}") catch e { return e.message }
   "none"

@@ -189,6 +189,36 @@ test "a customer's name can't run as a formula" with scenarios {
   })
 }
 
+test "the lists are made safe for a spreadsheet, and the tables are spelled exactly"
+    with scenarios {
+  with_tool(() => {
+    add_pocket()
+    write_file("depots", depot_rows.replace("East,plumbing,2", "East,plumbing,6"))
+    for input in ["shapes", "depots"] {
+      text = read_file(input) else panic("with_tool writes each input")
+      write_file(input, text.replace("East", "=East"))
+    }
+
+    expect run_command(command).exit_code == 0
+    expect read_file("out/plumbing.csv")
+      == "postal_code,depot\r\n01,West\r\n02,=East\r\n04,=East\r\n"
+    for name in ["changes", "exceptions", "codes", "loads", "pockets"] {
+      text = read_file("out/{name}.csv") else panic("{name} wasn't written")
+      expect text.starts_with("\u{feff}trade,")
+      expect text.contains("'=East") and text.count("=East") == text.count("'=East")
+    }
+  })
+}
+
+test "an input that isn't UTF-8 is a mistake, and nothing is written" with scenarios {
+  with_tool(() => {
+    latin1: List<u8> = [0xe9]
+    write_file("customers", concat([customer_rows, "\nzo", latin1, ",heating,01,1,1,yes"]))
+    expect run_command(command).exit_code == 1
+    expect read_file("out/heating.csv") is none
+  })
+}
+
 test "a second run replaces the reports, unless its input has a mistake" with scenarios {
   with_tool(() => {
     expect run_command(command).exit_code == 0

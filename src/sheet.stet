@@ -62,7 +62,11 @@ fn names_in(text: Str) -> List<Text> {
 }
 
 expect names_in("\u{feff}id, Full Name\r\n1, Ann \r\n,\r\n2,\"Bo, Jr\"\r\n") == ["Ann", "Bo, Jr"]
-expect names_in("id;full_name\n1;Ann\n") == ["Ann"]
+
+test "cells may also be separated by semicolons, tabs or bars" {
+  separator = each(";", "\t", "|")
+  expect names_in("id{separator}full_name\n1{separator}Ann\n") == ["Ann"]
+}
 
 expect names_in("id,full_name\n1,Ann\n2, \n") fails Mistake {
   message: "line 3: full_name is blank",
