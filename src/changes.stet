@@ -16,6 +16,8 @@ pub fn outcome(today: [Depot], after: Depot?) -> Outcome {
   claim (result is :lost) == (not today.is_empty() and after is none)
   claim (result is :transferred)
     == (not today.is_empty() and after is some(next) and not today.has(next))
+  claim (result is :settled) == (today.size > 1 and after is some(next) and today.has(next))
+  claim (result is :outside) == (today.is_empty() and after is none)
 
   depot = after else return if today.is_empty() { :outside } else { :lost }
   if today.is_empty() { return :gained }
@@ -25,6 +27,8 @@ pub fn outcome(today: [Depot], after: Depot?) -> Outcome {
 
 // The depot that the new software will send, which goes by the postal code alone.
 pub fn depot_after(placed: Placed, in_force: Plan) -> Depot? {
+  claim every depot: Depot { (result == depot) == has_depot(placed, in_force, depot) }
+
   in_force.depot_of(try placed.customer.code)
 }
 
