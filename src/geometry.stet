@@ -29,11 +29,7 @@ pub fn Ring.of(take corners: List<Point>) -> Ring? {
   if Set.of(corners).size < 3 { return none }
 
   var southwest = corners[0], northeast = corners[0]
-  for at, corner in corners {
-    invariant every done in corners[..at] {
-      southwest.x <= done.x <= northeast.x and southwest.y <= done.y <= northeast.y
-    }
-
+  for corner in corners {
     southwest = Point { x: min(southwest.x, corner.x), y: min(southwest.y, corner.y) }
     northeast = Point { x: max(northeast.x, corner.x), y: max(northeast.y, corner.y) }
   }
@@ -57,6 +53,8 @@ fn Ring.locate(self, point: Point) -> Position {
   var windings = 0, from = @corners[@corners.size - 1]
   for at, to in @corners {
     invariant from == corner_before(@corners, at) and -at <= windings <= at
+
+    // The count so far is the rule's, and the point is on none of the edges so far.
     invariant windings == windings_of(point, @corners, at)
     invariant every done in 0..at {
       not is_on_edge(point, corner_before(@corners, done), @corners[done])

@@ -61,15 +61,6 @@ pub fn spread(
   claim is_spread_from(starts, result, neighbors)
 
   reached = graph.reachable(starts, code => neighbors.touching(code).filter(may_enter))
-  prove every code in reached.keys() {
-    every next in neighbors.touching(code).filter(may_enter) { reached.has(next) }
-  }
-
-  prove every code in reached.keys() {
-    every next in neighbors.touching(code) {
-      if may_enter(next) { neighbors.touching(code).filter(may_enter).has(next) }
-    }
-  }
 
   prove every code in reached.keys() {
     every next in neighbors.touching(code) {
@@ -94,7 +85,6 @@ fn piece_around(start: PostalCode, depot: Depot, current: Plan, neighbors: Neigh
   reached = spread([start], neighbors, next => current.depot_of(next) == depot)
   spec order = reached
   codes = reached.sorted()
-  prove every code: PostalCode { codes.has(code) == order.has(code) }
   proof spreading_connects(start, order, codes, neighbors)
   Piece { depot, customer_count: current.customer_count(codes), codes }
 }
@@ -156,7 +146,6 @@ proof fn spreading_connects(
       every code in codes { half.has(code) == half.has(start) }
     }
   } by {
-    prove not is_cut_by(order, half, neighbors)
     stays_in_one_half(start, order, half, neighbors, order.size)
   }
 }

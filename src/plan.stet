@@ -46,7 +46,6 @@ pub fn Plan.new(customers: [Placed], known: [PostalCode], take offers: Offers) -
   var codes = Map<PostalCode, Code>()
   for name, group in groups {
     invariant every done, _ in groups { _rest.has(done) or codes.has(done) }
-    invariant every done, code in codes { groups.get(done) == code.customers }
     invariant every _, code in codes { awards.is_award(code.customers, offers, code.depot) }
 
     codes[name] = Code { customers: group, depot: awards.winner(group, offers) }
@@ -63,12 +62,7 @@ fn count_loads(codes: [Code]) -> Map<Depot, Int> {
   }
 
   var loads = Map<Depot, Int>()
-  for at, code in codes {
-    invariant every depot: Depot {
-      (loads.get(depot) else 0)
-        == codes[..at].sum(done => if done.depot == depot { done.customers.size } else { 0 })
-    }
-
+  for code in codes {
     if code.depot is some(depot) { loads.get_or_insert(depot, 0) += code.customers.size }
   }
 
@@ -88,11 +82,6 @@ fn group_by_code(customers: [Placed], known: [PostalCode]) -> Map<PostalCode, Li
   var groups = Map<PostalCode, List<Placed>>()
   for name in known { groups[name] = [] }
   for at, placed in customers {
-    invariant every name in known { groups.has(name) }
-    invariant every earlier in customers[..at] {
-      if earlier.customer.code is some(name) { groups.has(name) }
-    }
-
     invariant every name, group in groups {
       group == customers[..at].filter(earlier => earlier.customer.code == name)
     }

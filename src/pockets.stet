@@ -29,9 +29,6 @@ pub fn find(current: Plan, neighbors: Neighbors) -> List<Piece> {
 
   prove every piece in ranked { pieces.is_piece(piece, current, neighbors) }
   prove pieces.are_all_apart(ranked)
-  prove every j in 0..ranked.size {
-    every i in 0..j { ranked[i].customer_count <= ranked[j].customer_count }
-  }
 
   var main_at = Map<Depot, Int>()
   for at, piece in ranked {
@@ -128,10 +125,6 @@ fn judge(pocket: Piece, current: Plan, neighbors: Neighbors, isolated: Set<Posta
     }
 
     for next in neighbors.touching(code) {
-      invariant every depot, _ in borders {
-        touches_main(pocket, depot, current, neighbors, isolated)
-      }
-
       if not isolated.has(next) and current.depot_of(next) is some(depot) {
         borders.increment(depot)
       }
@@ -179,13 +172,11 @@ pub fn repair(edit current: Plan, neighbors: Neighbors) -> List<Ruling> {
   // A move frees capacity and extends a main territory, so it may unblock an earlier pocket. Main
   // territories only grow, so each pocket moves at most once.
   loop {
-    invariant progress.pockets == pockets and identical(progress.before, old current)
     invariant progress.is_on_track(current, neighbors)
 
     moves_before = progress.moves.size
     var left = List<Ruling>()
     for at, pocket in pockets {
-      invariant progress.pockets == pockets and identical(progress.before, old current)
       invariant progress.is_on_track(current, neighbors)
       invariant are_rulings_on(left, pockets[..at]) and progress.moves.size >= moves_before
       invariant progress.moves.size > moves_before or progress.still_leaves(left)
@@ -193,7 +184,6 @@ pub fn repair(edit current: Plan, neighbors: Neighbors) -> List<Ruling> {
       if not progress.isolated.has(pocket.codes[0]) { continue }
       proof isolated_is_whole(progress, pocket, current, neighbors)
       verdict = judge(pocket, current, neighbors, progress.isolated)
-      proof one_more_ruling(left, Ruling { pocket, verdict }, pockets, at)
       match verdict {
         :leave(_) => left.push(Ruling { pocket, verdict })
         :move_to(taker) => progress.move(edit current, pocket, taker, neighbors)

@@ -85,12 +85,6 @@ spec fn Progress.isolates_whole_pieces(self, current: Plan, neighbors: Neighbors
   }
 }
 
-proof fn one_more_ruling(rulings: [Ruling], next: Ruling, pockets: [Piece], at: Int) {
-  require 0 <= at < pockets.size and next.pocket == pockets[at]
-  require pieces.are_all_apart(pockets) and are_rulings_on(rulings, pockets[..at])
-  claim are_rulings_on(rulings + [next], pockets[..at + 1])
-}
-
 proof fn isolated_is_unmoved(
   progress: Progress,
   pocket: Piece,
@@ -144,13 +138,9 @@ proof fn move_stays_on_track(
   isolated_is_unmoved(was, pocket, earlier, neighbors)
   isolated_is_whole(was, pocket, earlier, neighbors)
   prove plan.is_safe_change(now.before, current)
-  prove are_rulings_on(now.moves, now.pockets)
   prove plan.customers_in(earlier, pocket.codes) == pocket.customer_count
-  prove taker != pocket.depot
   prove now.has_made(Ruling { pocket, verdict: :move_to(taker) }, current, neighbors)
   prove every move in was.moves { now.has_made(move, current, neighbors) }
-  prove now.has_changed_only_moves(current)
-  prove now.isolates_whole_pieces(current, neighbors)
 }
 
 proof fn last_pass_accounts_for_all(
@@ -163,16 +153,6 @@ proof fn last_pass_accounts_for_all(
   require progress.still_leaves(left) and are_rulings_on(left, progress.pockets)
   claim account_for(progress.moves + left, progress.before, current, neighbors)
   claim every ruling in progress.moves + left { is_sound(ruling, current, neighbors) }
-
-  prove every ruling in left {
-    is_carried_out(ruling, current) and every move in progress.moves {
-      pieces.are_apart(move.pocket, ruling.pocket) and pieces.are_apart(ruling.pocket, move.pocket)
-    }
-  } by {
-    isolated_is_unmoved(progress, ruling.pocket, current, neighbors)
-  }
-
-  prove are_rulings_on(progress.moves + left, progress.pockets)
 
   rulings_are_about_pockets(progress.moves + left, progress.pockets, progress.before, neighbors)
 }
