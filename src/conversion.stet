@@ -150,6 +150,7 @@ fn award_empty_codes(edit draft: Plan, inputs: Inputs, trade: Trade) {
     }
 
     depot = awards.winner(others, draft.offers) else continue
+    prove plan.can_take(draft, [name], depot)  // So the transfer is never refused.
     if not draft.transfer([name], depot) { panic("any depot in the trade may take an empty code") }
   }
 }

@@ -110,7 +110,7 @@ pub spec fn is_safe_change(before: Plan, after: Plan) -> Bool {
     }
 }
 
-pub spec fn is_lawful_for(plan: Plan, names: [PostalCode], depot: Depot) -> Bool {
+spec fn is_lawful_for(plan: Plan, names: [PostalCode], depot: Depot) -> Bool {
   every name in names {
     plan.codes.get(name) is some(code) and awards.is_lawful(code.customers, plan.offers, depot)
   }
@@ -126,10 +126,14 @@ pub spec fn is_within_capacity(plan: Plan, depot: Depot) -> Bool {
 }
 
 // The depot offers the trade, and these codes would add no customers or leave it within capacity.
-pub spec fn fits(plan: Plan, names: [PostalCode], depot: Depot) -> Bool {
+spec fn fits(plan: Plan, names: [PostalCode], depot: Depot) -> Bool {
   some(:at_most(limit)) = plan.offers.get(depot) else return plan.offers.has(depot)
   customers_in(plan, names) == 0
     or customers_of(plan.codes, depot) + customers_in(plan, names) <= limit
+}
+
+pub spec fn can_take(plan: Plan, names: [PostalCode], depot: Depot) -> Bool {
+  is_lawful_for(plan, names, depot) and fits(plan, names, depot)
 }
 
 pub fn Plan.may_hold(self, names: [PostalCode], depot: Depot) -> Bool {
@@ -160,7 +164,7 @@ pub fn Plan.has_room(self, names: [PostalCode], depot: Depot) -> Bool {
 pub fn Plan.transfer(edit self, names: [PostalCode], depot: Depot) -> Bool {
   claim is_safe_change(old self, self)
   claim result or identical(self, old self)
-  claim result == (is_lawful_for(old self, names, depot) and fits(old self, names, depot))
+  claim result == can_take(old self, names, depot)
   claim if result and customers_in(old self, names) > 0 { is_within_capacity(self, depot) }
 
   // The named codes end up with the depot, and every other code keeps its own.

@@ -117,6 +117,7 @@ pub spec fn is_sound(ruling: Ruling, after: Plan, neighbors: Neighbors) -> Bool 
 fn judge(pocket: Piece, current: Plan, neighbors: Neighbors, isolated: Set<PostalCode>) -> Verdict {
   proved require every name in pocket.codes { isolated.has(name) }
   claim if result is :move_to(taker) { touches_main(pocket, taker, current, neighbors, isolated) }
+  claim if result is :move_to(taker) { plan.can_take(current, pocket.codes, taker) }
 
   var borders = Map<Depot, Int>()
   for code in pocket.codes {
@@ -200,6 +201,7 @@ pub fn repair(edit current: Plan, neighbors: Neighbors) -> List<Ruling> {
 fn Progress.move(edit self, edit current: Plan, pocket: Piece, taker: Depot, neighbors: Neighbors) {
   proved require @is_on_track(current, neighbors) and @is_isolated(pocket) and @pockets.has(pocket)
   proved require touches_main(pocket, taker, current, neighbors, @isolated)
+  proved require plan.can_take(current, pocket.codes, taker)  // So the transfer is never refused.
   claim @pockets == old @pockets and identical(@before, old @before)
   claim @is_on_track(current, neighbors) and @moves.size > old @moves.size
 
