@@ -30,11 +30,13 @@
   closed for it. A shape that crosses longitude 180 has to be cut there, as GeoJSON asks.
 - Pins in the drawing are skipped. Lines, and shapes of a depot that isn't listed, are refused.
 - Depot names, trades, column names and postal codes may be in either case. Other columns are ignored.
+- Any run of spaces inside a postal code, even no-break ones, counts as one space.
 - Postal codes are text, so `02134` and `2134` differ. A code that isn't in the list of neighbors
   touches nothing, and gets a warning.
 - A CSV file may use commas, semicolons, tabs or bars, and a coordinate may have a decimal comma.
 - `contract` may also be y, n, true, false, 1 or 0. A blank one, or a blank coordinate, is refused.
 - A customer or a depot that's listed twice for one trade is refused.
+- When a code is placed by its customers in other trades, someone who uses both of those counts twice.
 - A depot's load is every customer in its codes, including those who were outside every shape.
 - Between pieces with as many customers, the main territory is the one with more codes, and then
   the one whose first code sorts last.

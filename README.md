@@ -44,18 +44,37 @@ It exits with 0 once the reports are saved, even if they have exceptions. It exi
 mistake in an input, 2 for a wrong option or path, and 3 if the reports couldn't be saved.
 
 ## What's proved, and what's tested
-Given who serves each customer today, these are proved of the plan and the lists:
+These are proved of each trade's conversion, for any inputs once they've been read:
+- Every customer in the trade takes part, and is served today by just the depots whose shapes for
+  that trade cover them, by the winding rule and with edges and holes.
+- Before pockets are repaired, each code has the depot that step 2 gives it, including ties and codes
+  with no customers. It has none only if no depot that offers the trade serves anyone who's counted.
 - A code has at most one depot for a trade, and that depot offers the trade.
 - If a code's served customers all belong to a depot that offers the trade, the code ends up with a
-  depot that they all belong to.
-- Before pockets are repaired, no depot that offers the trade serves more of a code's customers than
-  the one that it's awarded to.
+  depot that they all belong to, so none of them is transferred.
+- A customer who has a postal code, and is served by a depot that offers the trade, is never lost.
+- Each pocket that's listed is a whole connected group of one depot's codes, and its codes end up
+  where the list says. Its depot keeps another group with at least as many customers. Every code
+  that's in no moved pocket keeps the depot that step 2 gave it.
+- A pocket only moves to another depot whose codes it touches. If it has customers, that depot ends
+  up within its capacity. Repairs never take any depot over its capacity, or further over it.
 - Every customer under contract has a depot or is an exception, and nobody else is an exception.
-- A customer is left out of the changes only if one depot serves them today and keeps them.
-- Repairs never take a depot over its capacity, or further over it.
+- A customer is left out of the changes only if one depot serves them today and keeps them, and is
+  called gained, lost, transferred, settled or outside as the table above says.
 
-The rest is only tested: reading the files, finding which shapes cover a customer, breaking ties,
-placing codes with no customers, choosing which pockets move, and writing the files. The tables,
-changes and exceptions are compared with a separate slow model on 1,000 random companies, and saving
-is tried under crashes, disk failures and simultaneous runs. Two million customer rows in 40,000
-codes took 12 seconds and 1.2 GB.
+It's also proved that a run writes files only by saving the reports to `--out`, at most once, and
+only after its checks found no input and nothing but reports there. What those checks see is only
+tested, and a file that's put there between the checks and the save isn't noticed.
+
+The proofs start after the files are read and stop before the rows are written, and they say nothing
+of a run that panics or never ends. These are only tested:
+- **Reading the four files,** and so each depot's offers, the shapes' corners and which codes touch,
+  on examples and on damaged input.
+- **That every pocket is found and moves if it can,** that it goes to a main territory, which
+  neighbor gets it, and the reason why one stays. A repair that moved nothing would meet the claims.
+- **The text of the reports,** with the causes in exceptions.csv and all of codes.csv and loads.csv,
+  and the overview and the warnings. All of that, and so the choice of moves too, is compared with a
+  separate slow model, for all three trades of 1,000 random companies.
+- **Saving,** under crashes, disk failures and simultaneous runs.
+
+Two million customer rows in 40,000 codes took 12 seconds and 1.2 GB.
