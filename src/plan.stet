@@ -46,6 +46,8 @@ pub fn Plan.new(customers: [Placed], known: [PostalCode], take offers: Offers) -
   var codes = Map<PostalCode, Code>()
   for name, group in groups {
     invariant every done, _ in groups { _rest.has(done) or codes.has(done) }
+
+    // Each code that's done has gone by its counts.
     invariant every _, code in codes { awards.is_award(code.customers, offers, code.depot) }
 
     codes[name] = Code { customers: group, depot: awards.winner(group, offers) }
