@@ -35,11 +35,11 @@ pub fn convert(inputs: Inputs, trade: Trade) -> Conversion {
     code.customers == result.customers.filter(each => each.customer.code == name)
   }
 
-  // No customer is dropped, and nor is any customer's code.
+  // No customer is dropped, and nor is the code of any customer in any trade.
   claim result.customers.map(each => each.customer)
     == inputs.customers.filter(customer => customer.trade == trade)
-  claim every each in result.customers {
-    if each.customer.code is some(name) { result.plan.codes.has(name) }
+  claim every customer in inputs.customers {
+    if customer.code is some(name) { result.plan.codes.has(name) }
   }
 
   // Each is served today by the depots whose shapes for this trade cover them.
@@ -102,8 +102,16 @@ pub proof fn spares_customers(inputs: Inputs, trade: Trade, placed: Placed, depo
 }
 
 fn known_codes(inputs: Inputs) -> List<PostalCode> {
+  claim every customer in inputs.customers {
+    if customer.code is some(name) { result.has(name) }
+  }
+
   var codes = Set.of(inputs.neighbors.codes())
-  for customer in inputs.customers {
+  for at, customer in inputs.customers {
+    invariant every done in inputs.customers[..at] {
+      if done.code is some(name) { codes.has(name) }
+    }
+
     if customer.code is some(name) { codes.add(name) }
   }
 
