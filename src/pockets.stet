@@ -173,12 +173,13 @@ pub fn repair(edit current: Plan, neighbors: Neighbors) -> List<Ruling> {
   // A move frees capacity and extends a main territory, so it may unblock an earlier pocket. Main
   // territories only grow, so each pocket moves at most once.
   loop {
+    // The moves so far are sound, and are all that has changed.
     invariant progress.is_on_track(current, neighbors)
 
     moves_before = progress.moves.size
     var left = List<Ruling>()
     for at, pocket in pockets {
-      // The moves so far are sound, and are all that has changed.
+      // The same holds within a pass.
       invariant progress.is_on_track(current, neighbors)
       invariant are_rulings_on(left, pockets[..at]) and progress.moves.size >= moves_before
       invariant progress.moves.size > moves_before or progress.still_leaves(left)
