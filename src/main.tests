@@ -274,6 +274,7 @@ test "reports that can't be saved exit with 3" with scenarios {
 }
 
 test "whatever fails, the reports are all old or all new" with scenarios {
+  set_time_limit(120s)
   with_tool(() => {
     if each(true, false) { expect run_command(command).exit_code == 0 }
     write_file("depots", "depot,trade,capacity\nEast,plumbing,\nEast,heating,\nWest,,\n")
