@@ -91,6 +91,24 @@ test "a code with no customers in a trade is placed by those in other trades" wi
   })
 }
 
+test "a character that can't be seen doesn't give a code a second depot" with scenarios {
+  with_tool(() => {
+    write_file("customers", customer_rows.replace("ed,plumbing,02", "ed,plumbing,02\u{200b}"))
+    expect run_command(command).exit_code == 0
+    expect report_lines("plumbing.csv") == ["postal_code,depot", "01,West", "02,East"]
+  })
+}
+
+test "a character that can't be seen doesn't make a second depot, or a postal code" with scenarios {
+  with_tool(() => {
+    write_file("depots", depot_rows.replace("West,heating", "West\u{200b},heating"))
+    write_file("customers", "{customer_rows}\nkay,heating,\u{200b},1,1,yes")
+    expect run_command(command).exit_code == 0
+    expect report_lines("heating.csv") == ["postal_code,depot", "01,West"]
+    expect report_lines("exceptions.csv").has("heating,kay,,West,has no postal code")
+  })
+}
+
 // Adds the code 04, which West wins but which touches only East's 02.
 fn add_pocket() {
   write_file("neighbors", "postal_code,neighbor\n01,02\n02,03\n02,04\n")
