@@ -30,7 +30,8 @@
   closed for it. A shape that crosses longitude 180 has to be cut there, as GeoJSON asks.
 - Pins in the drawing are skipped. Lines, and shapes of a depot that isn't listed, are refused.
 - Depot names, trades, column names and postal codes may be in either case. Other columns are ignored.
-- Any run of spaces inside a postal code, even no-break ones, counts as one space.
+- Postal codes that look alike are one code, and the same goes for depots. Invisible characters are
+  ignored, a run of any spaces is one space, any dash is a hyphen, and a wide digit is a plain one.
 - Postal codes are text, so `02134` and `2134` differ. A code that isn't in the list of neighbors
   touches nothing, and gets a warning.
 - A CSV file may use commas, semicolons, tabs or bars, and a coordinate may have a decimal comma.

@@ -1,6 +1,7 @@
 // The list of depots: which trades each one offers, and how many customers it can take.
 import unicode
 import ./sheet
+import ./spelling
 import ./trades { Trade }
 
 // A depot's name, spelled as in its first row in the list.
@@ -23,7 +24,7 @@ pub fn read(text: Str) -> Depots {
 
 fn Depots.add(edit self, row: sheet.Row) {
   name = row.required("depot")
-  depot = copy @by_name_key.get_or_insert(unicode.name_key(name), name)
+  depot = copy @by_name_key.get_or_insert(key_of(name), name)
   trade_name = row.optional("trade") else {
     if row.optional("capacity") is none { return }
     fail row.mistake("there's a capacity, but the trade is blank")
@@ -35,13 +36,15 @@ fn Depots.add(edit self, row: sheet.Row) {
   offers[depot] = read_capacity(row)
 }
 
+fn key_of(name: Str) -> Text { unicode.name_key(spelling.plain(name)) }
+
 fn read_capacity(row: sheet.Row) -> Capacity {
   cell = row.optional("capacity") else return :unlimited
   if cell.to_int() is some(number) and Size.of(number) is some(limit) { return :at_most(limit) }
   fail row.mistake("the capacity is \"{cell}\", but has to be a number of customers, or blank")
 }
 
-// Finds a depot by its name, in upper or lower case.
-pub fn Depots.find(self, name: Str) -> Depot? { @by_name_key.get(unicode.name_key(name)) }
+// Finds a depot by its name, in upper or lower case, or by one that looks the same.
+pub fn Depots.find(self, name: Str) -> Depot? { @by_name_key.get(key_of(name)) }
 
 pub fn Depots.offers(self, trade: Trade) -> Offers { @by_trade.get(trade) else Map() }

@@ -1,12 +1,13 @@
 // Postal codes, and which of them touch.
 import unicode
 import ./sheet
+import ./spelling
 
 // It's text and not a number, so leading zeros count.
 pub type PostalCode = Text
 
-// Returns the one spelling that's used for a code: capitals, with single spaces.
-pub fn normalize(written: Str) -> PostalCode { unicode.upper(unicode.words(written).join(" ")) }
+// Returns the one spelling that's used for a code: plain, and in capitals.
+pub fn normalize(written: Str) -> PostalCode { unicode.upper(spelling.plain(written)) }
 
 pub type Neighbors { by_code: Map<PostalCode, List<PostalCode>> }
   // Touching goes both ways.

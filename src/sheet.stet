@@ -1,6 +1,6 @@
 // Reads CSV files that were made by hand or saved from a spreadsheet.
 import csv
-import unicode
+import ./spelling
 
 // Something in an input file that its author has to mend. The message says where it is.
 pub data Mistake { message: Text }
@@ -43,7 +43,7 @@ fn Row.next(edit self) -> Bool {
 // `column` has to be one of those that were passed to `each_row`.
 pub fn Row.optional(self, column: Str) -> Str? {
   at = @names.find_where(name => name == column) else panic("each_row checks the header")
-  cell = unicode.trim(@reader.row[at])
+  cell = spelling.trim(@reader.row[at])
   if cell.is_empty() { none } else { cell }
 }
 
