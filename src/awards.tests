@@ -10,6 +10,11 @@ test "a tie goes by contracts, and then by name" {
   expect winner([placed("B"), placed("A")], unlimited("BA")) == "A"
 }
 
+test "the first by name is first in the alphabet, whatever its case or accents" {
+  expect winner([placed("W"), placed("e")], unlimited("We")) == "e"
+  expect winner([placed("W"), placed("É")], unlimited("WÉ")) == "É"
+}
+
 test "a depot that doesn't offer the trade can't win" {
   expect winner([placed("A"), placed("A"), placed("B")], unlimited("B")) == "B"
   expect winner([placed("A")], unlimited("B")) is none
