@@ -8,9 +8,10 @@ import ./postal_codes
 import ./samples { box, collection, feature }
 import ./trades { Trade }
 
-// Depots and codes are numbers, which sort as their names do.
+// Depots and codes are numbers, which sort as their names do in the alphabet. By their bytes, the
+// depots' names are in another order.
 pub const code_count = 9
-pub const depot_names: [Str] = ["A", "B", "C"]
+pub const depot_names: [Str] = ["ash", "Élm", "Oak"]
 
 // A depot in one trade. Everything lies along one parallel, so a shape is a range of longitudes.
 // `capacity` is none if the depot doesn't offer the trade.
