@@ -32,6 +32,7 @@
 - Depot names, trades, column names and postal codes may be in either case. Other columns are ignored.
 - Postal codes that look alike are one code, and the same goes for depots. Invisible characters are
   ignored, a run of any spaces is one space, any dash is a hyphen, and a wide digit is a plain one.
+- "First by name" goes by the alphabet, ignoring case and accents.
 - Postal codes are text, so `02134` and `2134` differ. A code that isn't in the list of neighbors
   touches nothing, and gets a warning.
 - A CSV file may use commas, semicolons, tabs or bars, and a coordinate may have a decimal comma.

@@ -46,7 +46,9 @@ pub spec fn is_award(customers: [Placed], offers: Offers, awarded: Depot?) -> Bo
 spec fn beats(customers: [Placed], depot: Depot, rival: Depot) -> Bool {
   lead = votes(customers, depot) - votes(customers, rival)
   contract_lead = contract_votes(customers, depot) - contract_votes(customers, rival)
-  if lead != 0 { lead > 0 } else if contract_lead != 0 { contract_lead > 0 } else { depot < rival }
+  if lead != 0 { return lead > 0 }
+  if contract_lead != 0 { return contract_lead > 0 }
+  depots.sort_key(depot) < depots.sort_key(rival)
 }
 
 // The claims count for themselves, so that a slip in the code's counting can't hide in them.
@@ -69,7 +71,7 @@ pub fn winner(customers: [Placed], offers: Offers) -> Depot? {
   claim if result is some(depot) { is_lawful(customers, offers, depot) }
 
   best = try contenders(customers, offers).keys().min_by(depot => {
-    (-served_count(customers, depot), -contract_count(customers, depot), depot[..])
+    (-served_count(customers, depot), -contract_count(customers, depot), depots.sort_key(depot))
   })
 
   prove every rival, _ in offers {

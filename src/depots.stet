@@ -1,4 +1,5 @@
 // The list of depots: which trades each one offers, and how many customers it can take.
+import text_search
 import unicode
 import ./sheet
 import ./spelling
@@ -6,6 +7,9 @@ import ./trades { Trade }
 
 // A depot's name, spelled as in its first row in the list.
 pub type Depot = Text
+
+// Orders depots by the alphabet, whatever their case and accents. No two have the same key.
+pub fn sort_key(depot: Depot) -> (Text, Depot) { (text_search.fold(depot), depot) }
 
 // The most customers that a depot can take in one trade.
 pub type Capacity = unlimited | at_most(Size)

@@ -7,6 +7,8 @@ import ./sheet { Mistake }
 import ./trades { Trade }
 
 type Territory { depot: Depot, trade: Trade, polygons: List<Polygon> }
+
+// The territories are in order of their depots' names.
 pub type Drawing { territories: List<Territory> }
 
 // `today` has the depots that serve the customer now, in order of their names. It has several if
@@ -41,7 +43,7 @@ pub fn Drawing.place(self, customer: Customer, trade: Trade) -> Placed {
     }
   }
 
-  Placed { customer, today: today.sorted() }
+  Placed { customer, today }
 }
 
 // Reads a GeoJSON FeatureCollection whose features have the properties `depot` and `trade`.
@@ -60,7 +62,7 @@ fn read_features(features: json.Node, known: Depots) -> Drawing {
     territories.push(Territory { depot, trade, polygons })
   }
 
-  Drawing { territories }
+  Drawing { territories: territories.sorted_by(territory => depots.sort_key(territory.depot)) }
 }
 
 fn read_label(properties: json.Node, known: Depots) -> (Depot, Trade) {

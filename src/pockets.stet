@@ -138,7 +138,7 @@ fn judge(pocket: Piece, current: Plan, neighbors: Neighbors, isolated: Set<Posta
   with_room = allowed.filter(depot => current.has_room(pocket.codes, depot))
   best = with_room.min_by(depot => {
     served = pocket.codes.sum(code => awards.served_count(current.codes[code].customers, depot))
-    (-served, -borders[depot], depot[..])
+    (-served, -borders[depot], depots.sort_key(depot))
   })
 
   :move_to(best else return :leave(:no_room))

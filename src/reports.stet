@@ -137,7 +137,7 @@ fn award_basis(code: Code, offers: Offers) -> Str {
 
 // Returns text such as "East 3 | West 2".
 fn describe_counts(customers: [Placed]) -> Text {
-  serving = Set.of(customers.flat_map(placed => placed.today)).keys().sorted()
+  serving = Set.of(customers.flat_map(placed => placed.today)).keys().sorted_by(depots.sort_key)
   serving.map(depot => "{depot} {awards.served_count(customers, depot)}").join(" | ")
 }
 

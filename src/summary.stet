@@ -31,7 +31,7 @@ pub fn balances(converted: Conversion) -> List<Balance> {
     if after is some(depot) and not placed.today.has(depot) { by_depot[depot].gained += 1 }
   }
 
-  by_depot.values().sorted_by(balance => balance.depot[..])
+  by_depot.values().sorted_by(balance => depots.sort_key(balance.depot))
 }
 
 // A table with a column for each trade.
