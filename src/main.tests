@@ -261,6 +261,14 @@ test "a folder that holds something else is left alone" with scenarios {
   })
 }
 
+test "someone's own file isn't overwritten just because it's named like a report" with scenarios {
+  with_tool(() => {
+    write_file("out/plumbing.csv", "part,price\ntap,12\n")
+    expect run_command(command).exit_code == 2
+    expect read_file("out/plumbing.csv") == "part,price\ntap,12\n"
+  })
+}
+
 test "an input isn't overwritten, even if it's named like a report" with scenarios {
   with_tool(() => {
     expect run_command(command).exit_code == 0
