@@ -269,6 +269,28 @@ test "someone's own file isn't overwritten just because it's named like a report
   })
 }
 
+const report_names: [Str] = [
+  "plumbing", "heating", "electrical", "changes", "exceptions", "pockets", "codes", "loads",
+]
+
+fn read_reports() -> List<Text?> { report_names.map(name => read_file("out/{name}.csv")) }
+
+test "nothing is replaced if any report's name is on a file that isn't that report" with scenarios {
+  with_tool(() => {
+    expect run_command(command).exit_code == 0
+    name = "{each(report_names)}.csv"
+    report = read_file("out/{name}") else panic("{name} wasn't written")
+    other = read_file(if name == "codes.csv" { "out/loads.csv" } else { "out/codes.csv" })
+      else panic("a run writes every report")
+    with_notes = report.replace("\r\n", ",note\r\n")
+    write_file("out/{name}", each("", "mine", customer_rows, other, with_notes))
+    before = read_reports()
+    message = "postalize: out holds {name}, so give --out a folder of its own\n"
+    expect run_command(command) == CommandResult { exit_code: 2, stderr: message }
+    expect read_reports() == before
+  })
+}
+
 test "an input isn't overwritten, even if it's named like a report" with scenarios {
   with_tool(() => {
     expect run_command(command).exit_code == 0
