@@ -21,8 +21,8 @@
 4. Every customer under contract has a depot afterward, or is named as an exception.
 5. Every customer who is gained, lost or transferred is listed.
 6. Repairing pockets never takes a depot over its capacity, or further over it.
-7. The output is all from one run, and never replaces an input, or a file that isn't named like a
-   report.
+7. The output is all from one run, and never replaces an input, or a file that lacks a report's
+   name or its header.
 
 ## Other rules
 - A customer on a shape's edge is inside it. Locations are rounded to seven decimal places.

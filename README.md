@@ -29,7 +29,7 @@ the finer rules and the open questions.
 
 ## What it writes
 It prints an overview, and replaces the `--out` folder in one step. It refuses a folder that holds
-anything but these files.
+anything but these files, which it knows by their names and their headers.
 
 | File | Contents |
 |-|-|

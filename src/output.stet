@@ -8,11 +8,21 @@ import ./reports { Report }
 // Returns the name of something in the folder that isn't a report, and that `save` would destroy.
 pub fn find_stranger(folder: Path, files: [Report]) -> Text? {
   entries = io.list(folder) catch io.Error { reason: :missing, .. } { return none }
-  stranger = try entries.first_where(entry => {
-    entry.stat.kind is not :file or not files.any(file => file.name == entry.name)
-  })
+  for entry in entries {
+    report = files.first_where(file => file.name == entry.name) else return entry.name
+    if entry.stat.kind is not :file or not may_replace(folder, report) { return entry.name }
+  }
 
-  stranger.name
+  none
+}
+
+// A file of someone's own may have a report's name, so it has to have that report's header too.
+fn may_replace(folder: Path, report: Report) -> Bool {
+  header = "{report.text.cut('\n').0}\n"
+
+  // It's missing if another run has just replaced the folder.
+  file = io.open("{folder}/{report.name}") catch io.Error { reason: :missing, .. } { return true }
+  file.read_exact(0, header.size) is some(start) and start == header.bytes
 }
 
 // Replaces the whole folder in one step.
