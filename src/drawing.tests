@@ -47,3 +47,8 @@ test "a mistake in a shape says where it is" {
   expect mistake_in(feature("A", "heating", "[{box(0, 0, 1, 91)}]")).contains("coordinates[0][2]")
   expect mistake_in(each("null", "\{}", "[")) != "none"
 }
+
+test "a second area isn't taken for a hole, and dropped" {
+  expect mistake_in(feature("A", "heating", "[{box(0, 0, 2, 2)},{box(5, 0, 7, 2)}]"))
+    .contains("geometry.coordinates[1]")
+}
