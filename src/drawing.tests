@@ -52,3 +52,17 @@ test "a second area isn't taken for a hole, and dropped" {
   expect mistake_in(feature("A", "heating", "[{box(0, 0, 2, 2)},{box(5, 0, 7, 2)}]"))
     .contains("geometry.coordinates[1]")
 }
+
+// The second ring is a square of any size, anywhere around or in the outline from 3 to 7.
+test "a later ring cuts a hole, or the shape is refused" {
+  (west, south, side) = (each(0..=8), each(0..=8), each(1..=6))
+  (east, north) = (west + side, south + side)
+  shape = feature("A", "heating", "[{box(3, 3, 7, 7)},{box(west, south, east, north)}]")
+  is_nested = 3 <= min(west, south) and max(east, north) <= 7
+  has_corner_inside = (3 < west < 7 or 3 < east < 7) and (3 < south < 7 or 3 < north < 7)
+  if is_nested or has_corner_inside {
+    expect draw([shape]).depots_at(F64(max(west, 3)) + 0.5, F64(max(south, 3)) + 0.5).is_empty()
+  } else {
+    expect mistake_in(shape).contains("geometry.coordinates[1]")
+  }
+}
