@@ -88,6 +88,10 @@ fn read_polygons(shape: json.Node) -> List<Polygon>? {
 fn read_polygon(node: json.Node) -> Polygon fails json.Error {
   var rings = node.list(min_items: 1, f: read_ring)
   outline = rings.remove(0)
+  if rings.find_where(hole => not outline.can_have_hole(hole)) is some(at) {
+    fail node.item(at + 1).error("isn't inside the first ring, so use a MultiPolygon for it")
+  }
+
   Polygon { outline, holes: rings }
 }
 

@@ -73,6 +73,12 @@ fn Ring.locate(self, point: Point) -> Position {
   if windings == 0 { :outside } else { :inside }
 }
 
+// A hand-drawn hole may stray over its outline, but one that's outside it is some other area.
+pub fn Ring.can_have_hole(self, hole: Ring) -> Bool {
+  hole.corners.any(corner => @locate(corner) is :inside)
+    or hole.corners.all(corner => @locate(corner) is :on_edge)
+}
+
 // Whether the point is in the rectangle that has these two opposite corners.
 fn is_in_box(point: Point, a: Point, b: Point) -> Bool {
   min(a.x, b.x) <= point.x <= max(a.x, b.x) and min(a.y, b.y) <= point.y <= max(a.y, b.y)
