@@ -199,6 +199,13 @@ test "a run sums up each trade and depot, and warns of what needs a look" with s
   })
 }
 
+test "a shape for a trade that isn't offered is warned of, even with no customer" with scenarios {
+  with_tool(() => {
+    write_file("customers", customer_rows.replace("cy,heating", "cy,electrical"))
+    expect run_command(command).stderr.contains("East has a shape for heating, but doesn't offer")
+  })
+}
+
 test "a customer's name can't run as a formula" with scenarios {
   with_tool(() => {
     write_file("customers", customer_rows.replace("gus", "=1+1"))
