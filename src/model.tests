@@ -241,7 +241,7 @@ pub fn Model.code_rows(self) -> List<Text> {
 }
 
 fn Model.active_depots(self) -> List<Int> {
-  depots_where(depot => @offers(depot) or @served(@customers(), depot) > 0)
+  depots_where(depot => @offers(depot) or @offices[depot].shape is not none)
 }
 
 pub fn Model.load_rows(self) -> List<Text> {
