@@ -36,6 +36,7 @@
 - "First by name" goes by the alphabet, ignoring case and accents.
 - Postal codes are text, so `02134` and `2134` differ. A code that isn't in the list of neighbors
   touches nothing, and gets a warning.
+- A depot that has a shape for a trade that it doesn't offer gets a warning, and a row in loads.csv.
 - A CSV file may use commas, semicolons, tabs or bars, and a coordinate may have a decimal comma.
 - `contract` may also be y, n, true, false, 1 or 0. A blank one, or a blank coordinate, is refused.
 - A customer or a depot that's listed twice for one trade is refused.

@@ -18,6 +18,7 @@ pub data Inputs {
 
 pub data Conversion {
   trade: Trade,
+  drawn: Set<Depot>,  // The depots that have a shape for the trade.
   customers: List<Placed>,
   awarded: ProofOnly<Plan>,  // The plan before any pocket was repaired.
   plan: Plan,
@@ -62,7 +63,8 @@ pub fn convert(inputs: Inputs, trade: Trade) -> Conversion {
   award_empty_codes(edit draft, inputs, trade)
   awarded: ProofOnly<Plan> = proof_only(draft)
   rulings = pockets.repair(edit draft, inputs.neighbors)
-  Conversion { trade, customers: placed, awarded, plan: draft, rulings }
+  drawn = inputs.drawing.depots_in(trade)
+  Conversion { trade, drawn, customers: placed, awarded, plan: draft, rulings }
 }
 
 spec fn voters_of(name: PostalCode, code: plan.Code, inputs: Inputs, trade: Trade) -> [Placed] {

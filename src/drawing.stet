@@ -46,6 +46,11 @@ pub fn Drawing.place(self, customer: Customer, trade: Trade) -> Placed {
   Placed { customer, today }
 }
 
+// The depots that have a shape for the trade.
+pub fn Drawing.depots_in(self, trade: Trade) -> Set<Depot> {
+  Set.of(@territories.filter_map(each => if each.trade == trade { each.depot } else { none }))
+}
+
 // Reads a GeoJSON FeatureCollection whose features have the properties `depot` and `trade`.
 pub fn read(text: Str, known: Depots) -> Drawing fails Mistake {
   document = json.parse(text) catch e { fail Mistake { message: "{e}" } }

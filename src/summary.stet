@@ -19,11 +19,12 @@ pub fn Balance.after(self) -> Int { @today + @gained - @lost }
 
 pub fn balances(converted: Conversion) -> List<Balance> {
   var by_depot = Map<Depot, Balance>()
+  for depot in converted.drawn { by_depot[depot] = Balance { depot, capacity: none } }
   for depot, capacity in converted.plan.offers { by_depot[depot] = Balance { depot, capacity } }
   for placed in converted.customers {
     after = changes.depot_after(placed, converted.plan)
     for depot in placed.today {
-      edit balance = by_depot.get_or_insert(depot, Balance { depot, capacity: none })
+      edit balance = by_depot[depot]
       balance.today += 1
       if after != depot { balance.lost += 1 }
     }
