@@ -81,6 +81,8 @@ test "a row with too many cells or too few is refused" {
   }
 }
 
+expect names_in("id,full_name\n1,Ann\n \n") == ["Ann"]
+
 test "the other columns are ignored, even if they share a name" {
   expect names_in("{each("note,note", "Note,note")},full_name\n1,2,Ann\n") == ["Ann"]
 }
