@@ -83,6 +83,14 @@ test "a row with too many cells or too few is refused" {
 
 expect names_in("id,full_name\n1,Ann\n \n") == ["Ann"]
 
+test "a row that looks blank is skipped, wherever it is and however many cells it has" {
+  separator = each(",", ";", "\t", "|")
+  var lines: List<Text> = ["id{separator}full_name", "1{separator}Ann", "2{separator}Bo"]
+  cell = each("", " ", "\u{a0}", "\u{200b}")
+  lines.insert(each(0..=3), List.filled(each(1..=3), copy cell).join(separator))
+  expect names_in(lines.join("\n")) == ["Ann", "Bo"]
+}
+
 test "the other columns are ignored, even if they share a name" {
   expect names_in("{each("note,note", "Note,note")},full_name\n1,2,Ann\n") == ["Ann"]
 }
