@@ -38,6 +38,7 @@
   touches nothing, and gets a warning.
 - A depot that has a shape for a trade that it doesn't offer gets a warning, and a row in loads.csv.
 - A CSV file may use commas, semicolons, tabs or bars, and a coordinate may have a decimal comma.
+- Blank rows are skipped. Every other row needs as many cells as the header.
 - `contract` may also be y, n, true, false, 1 or 0. A blank one, or a blank coordinate, is refused.
 - A customer or a depot that's listed twice for one trade is refused.
 - When a code is placed by its customers in other trades, someone who uses both of those counts twice.

@@ -2,6 +2,8 @@
 import csv
 import ./spelling
 
+const separators: [csv.Separator] = [',', ';', '\t', '|']
+
 // Something in an input file that its author has to mend. The message says where it is.
 pub data Mistake { message: Text }
 
@@ -9,7 +11,7 @@ pub type Row { reader: csv.Reader, names: List<Text> }
 
 // Calls `handle` for each row below the header, apart from those whose cells are all blank.
 pub fn each_row(text: Str, columns: [Str], handle: fn(Row) fails Mistake) fails Mistake {
-  var row = open(text) catch e { fail Mistake { message: "{e}" } }
+  var row = open(text, find_separator(text, columns)) catch e { fail Mistake { message: "{e}" } }
   for column in columns {
     match row.names.count(name => name == column) {
       0 => fail Mistake { message: "the first row has no column called {column}" }
@@ -18,21 +20,39 @@ pub fn each_row(text: Str, columns: [Str], handle: fn(Row) fails Mistake) fails 
     }
   }
 
-  while row.next() catch e { fail Mistake { message: "{e}" } } {
-    if not row.reader.row.all(cell => cell.is_blank()) { handle(row) }
+  while row.next() catch e { fail Mistake { message: "{e}" } } { handle(row) }
+}
+
+// Returns the separator that gives the header these columns. If none does, the file is refused, and
+// a guess gives the best message.
+fn find_separator(text: Str, columns: [Str]) -> csv.Separator {
+  for separator in separators {
+    header = open(text, separator) catch _ { continue }
+    if columns.all(column => header.names.has(column)) { return separator }
   }
+
+  csv.guess_separator(text)
 }
 
 // `csv.named_reader` would refuse two columns with one name, even if neither is needed.
-fn open(text: Str) -> Row {
-  var reader = csv.reader(text, csv.guess_separator(text))
-  _ = reader.next()
+fn open(text: Str, separator: csv.Separator) -> Row {
+  var reader = csv.reader(text, separator)
+  _ = next_filled(edit reader)
   names = reader.row.map(name => name.trim().lower_ascii().replace(" ", "_"))
   Row { reader, names }
 }
 
+// Goes to the next row that has anything in it. Returns false if there's none.
+fn next_filled(edit reader: csv.Reader) -> Bool {
+  while reader.next() {
+    if reader.row.any(cell => not spelling.trim(cell).is_empty()) { return true }
+  }
+
+  false
+}
+
 fn Row.next(edit self) -> Bool {
-  if not @reader.next() { return false }
+  if not next_filled(edit @reader) { return false }
   if @reader.row.size != @names.size {
     fail csv.ParseError { line: @reader.line, kind: :wrong_cell_count }
   }
