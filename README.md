@@ -58,6 +58,9 @@ These are proved of each trade's conversion, for any inputs once they've been re
   that's in no moved pocket keeps the depot that step 2 gave it.
 - A pocket only moves to another depot whose codes it touches. If it has customers, that depot ends
   up within its capacity. Repairs never take any depot over its capacity, or further over it.
+- No pocket is missed: apart from the pockets that are listed as left, each depot's codes end up
+  connected. A pocket is left only if no depot whose main territory it touches may take it whole and
+  has room.
 - Every customer under contract has a depot or is an exception, and nobody else is an exception.
 - A customer is left out of the changes only if one depot serves them today and keeps them, and is
   called gained, lost, transferred, settled or outside as the table above says.
@@ -70,8 +73,9 @@ The proofs start after the files are read and stop before the rows are written, 
 of a run that panics or never ends. These are only tested:
 - **Reading the four files,** and so each depot's offers, the shapes' corners and which codes touch,
   on examples and on damaged input.
-- **That every pocket is found and moves if it can,** that it goes to a main territory, which
-  neighbor gets it, and the reason why one stays. A repair that moved nothing would meet the claims.
+- **Which neighbor gets a pocket** if several could, the order in which pockets are tried, and the
+  reason that's given for one that stays.
+- **The alphabetical order** that breaks a tie, since the claims take it from the code.
 - **The text of the reports,** with the causes in exceptions.csv and all of codes.csv and loads.csv,
   and the overview and the warnings. All of that, and so the choice of moves too, is compared with a
   separate slow model, for all three trades of 1,000 random companies.

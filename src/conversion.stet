@@ -56,6 +56,9 @@ pub fn convert(inputs: Inputs, trade: Trade) -> Conversion {
   claim every ruling in result.rulings { pockets.is_sound(ruling, result.plan, inputs.neighbors) }
   claim plan.is_safe_change(result.awarded, result.plan)
 
+  // Every pocket that's still there is listed, and no neighbor that has room may take it.
+  claim pockets.is_finished(result.rulings, result.plan, inputs.neighbors)
+
   placed = inputs.customers
     .filter(customer => customer.trade == trade)
     .map(customer => inputs.drawing.place(customer, trade))

@@ -72,7 +72,11 @@ pub fn spread(
 }
 
 // Each code is a start, or touches an earlier one.
-spec fn is_spread_from(starts: [PostalCode], order: [PostalCode], neighbors: Neighbors) -> Bool {
+pub spec fn is_spread_from(
+  starts: [PostalCode],
+  order: [PostalCode],
+  neighbors: Neighbors,
+) -> Bool {
   every at, code in order {
     starts.has(code) or any earlier in 0..at { neighbors.touching(order[earlier]).has(code) }
   }
@@ -146,20 +150,21 @@ proof fn spreading_connects(
       every code in codes { half.has(code) == half.has(start) }
     }
   } by {
-    stays_in_one_half(start, order, half, neighbors, order.size)
+    stays_in_one_half([start], order, half, neighbors, order.size)
   }
 }
 
-proof fn stays_in_one_half(
-  start: PostalCode,
+pub proof fn stays_in_one_half(
+  starts: [PostalCode],
   order: [PostalCode],
   half: Set<PostalCode>,
   neighbors: Neighbors,
   count: Int,
 ) {
-  require is_spread_from([start], order, neighbors) and not is_cut_by(order, half, neighbors)
+  require is_spread_from(starts, order, neighbors) and not is_cut_by(order, half, neighbors)
+  require starts.size > 0 and every start in starts { half.has(start) == half.has(starts[0]) }
   require 0 <= count <= order.size
-  claim every at in 0..count { half.has(order[at]) == half.has(start) }
+  claim every at in 0..count { half.has(order[at]) == half.has(starts[0]) }
 
-  if count > 0 { stays_in_one_half(start, order, half, neighbors, count - 1) }
+  if count > 0 { stays_in_one_half(starts, order, half, neighbors, count - 1) }
 }

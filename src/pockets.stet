@@ -20,9 +20,71 @@ spec fn are_pockets(pockets: [Piece], current: Plan, neighbors: Neighbors) -> Bo
   }
 }
 
+// Each depot's codes that aren't in `isolated` are connected: if they're split in two, the halves
+// touch.
+spec fn are_connected_but_for(
+  isolated: Set<PostalCode>,
+  current: Plan,
+  neighbors: Neighbors,
+) -> Bool {
+  every half: Set<PostalCode> {
+    if parts_no_neighbors(half, isolated, current, neighbors) {
+      every a: PostalCode, b: PostalCode {
+        if are_together(a, b, isolated, current) { half.has(a) == half.has(b) }
+      }
+    }
+  }
+}
+
+spec fn parts_no_neighbors(
+  half: Set<PostalCode>,
+  isolated: Set<PostalCode>,
+  current: Plan,
+  neighbors: Neighbors,
+) -> Bool {
+  every name: PostalCode {
+    every next in neighbors.touching(name) {
+      if are_together(name, next, isolated, current) { half.has(name) == half.has(next) }
+    }
+  }
+}
+
+// The two codes have the same depot, and neither is isolated.
+spec fn are_together(
+  a: PostalCode,
+  b: PostalCode,
+  isolated: Set<PostalCode>,
+  current: Plan,
+) -> Bool {
+  current.depot_of(a) is not none
+    and current.depot_of(a) == current.depot_of(b)
+    and not isolated.has(a)
+    and not isolated.has(b)
+}
+
+spec fn is_in_any(name: PostalCode, pockets: [Piece]) -> Bool {
+  any pocket in pockets { pocket.codes.has(name) }
+}
+
+// A depot's codes that are in none of the pockets are all in one piece.
+spec fn are_all_pockets(pockets: [Piece], current: Plan, neighbors: Neighbors) -> Bool {
+  every name: PostalCode {
+    current.depot_of(name) is none or is_in_any(name, pockets) or any main: Piece {
+      is_main(main, pockets, current, neighbors) and main.codes.has(name)
+    }
+  }
+}
+
+spec fn is_main(main: Piece, pockets: [Piece], current: Plan, neighbors: Neighbors) -> Bool {
+  pieces.is_piece(main, current, neighbors) and every name: PostalCode {
+    if current.depot_of(name) == main.depot { main.codes.has(name) != is_in_any(name, pockets) }
+  }
+}
+
 // Returns the pockets, smallest first.
 pub fn find(current: Plan, neighbors: Neighbors) -> List<Piece> {
   claim are_pockets(result, current, neighbors)
+  claim are_all_pockets(result, current, neighbors)
 
   var ranked = pieces.find(current, neighbors)
   ranked.sort_by(piece => (piece.customer_count, piece.codes.size, piece.codes[0][..]))
@@ -45,6 +107,8 @@ pub fn find(current: Plan, neighbors: Neighbors) -> List<Piece> {
       any i in 0..at { pocket == ranked[i] and main_at.get(pocket.depot) != i }
     }
 
+    invariant every i in 0..at { main_at.get(ranked[i].depot) == i or pockets.has(ranked[i]) }
+
     if main_at[piece.depot] != at { pockets.push(piece) }
   }
 
@@ -58,6 +122,12 @@ pub fn find(current: Plan, neighbors: Neighbors) -> List<Piece> {
       and ranked[last].customer_count >= pocket.customer_count
       and pieces.is_piece(ranked[last], current, neighbors)
   }
+
+  prove every name: PostalCode {
+    current.depot_of(name) is none or any i in 0..ranked.size { ranked[i].codes.has(name) }
+  }
+
+  prove every _, last in main_at { is_main(ranked[last], pockets, current, neighbors) }
 
   pockets
 }
@@ -111,6 +181,36 @@ pub spec fn is_sound(ruling: Ruling, after: Plan, neighbors: Neighbors) -> Bool 
     }
 }
 
+// No depot whose main territory touches the pocket may take it and has room.
+spec fn is_stuck(
+  pocket: Piece,
+  current: Plan,
+  neighbors: Neighbors,
+  isolated: Set<PostalCode>,
+) -> Bool {
+  every depot: Depot {
+    not touches_main(pocket, depot, current, neighbors, isolated)
+      or not plan.can_take(current, pocket.codes, depot)
+  }
+}
+
+// Every pocket that's still there is listed as left, and none of those can move.
+pub spec fn is_finished(rulings: [Ruling], after: Plan, neighbors: Neighbors) -> Bool {
+  any isolated: Set<PostalCode> {
+    (every name: PostalCode { isolated.has(name) == is_left(name, rulings) })
+      and are_connected_but_for(isolated, after, neighbors)
+      and every ruling in rulings {
+        ruling.verdict is :move_to(_) or is_stuck(ruling.pocket, after, neighbors, isolated)
+      }
+  }
+}
+
+spec fn is_left(name: PostalCode, rulings: [Ruling]) -> Bool {
+  any ruling in rulings {
+    ruling.verdict is :leave(_) and ruling.pocket.codes.has(name)
+  }
+}
+
 // Only a main territory may take a pocket, since another pocket would still be isolated. Of the
 // depots that can, it goes to the one that serves most of its customers today, then to the one that
 // it touches most, and then to the first by name.
@@ -118,14 +218,29 @@ fn judge(pocket: Piece, current: Plan, neighbors: Neighbors, isolated: Set<Posta
   proved require every name in pocket.codes { isolated.has(name) }
   claim if result is :move_to(taker) { touches_main(pocket, taker, current, neighbors, isolated) }
   claim if result is :move_to(taker) { plan.can_take(current, pocket.codes, taker) }
+  claim if result is :leave(_) { is_stuck(pocket, current, neighbors, isolated) }
 
   var borders = Map<Depot, Int>()
-  for code in pocket.codes {
+  for at, code in pocket.codes {
     invariant every depot, _ in borders {
       touches_main(pocket, depot, current, neighbors, isolated)
     }
 
-    for next in neighbors.touching(code) {
+    invariant every done in pocket.codes[..at] {
+      has_depots_of(borders, neighbors.touching(done), current, isolated)
+    }
+
+    for index, next in neighbors.touching(code) {
+      invariant every depot, _ in borders {
+        touches_main(pocket, depot, current, neighbors, isolated)
+      }
+
+      invariant every done in pocket.codes[..at] {
+        has_depots_of(borders, neighbors.touching(done), current, isolated)
+      }
+
+      invariant has_depots_of(borders, neighbors.touching(code)[..index], current, isolated)
+
       if not isolated.has(next) and current.depot_of(next) is some(depot) {
         borders.increment(depot)
       }
@@ -158,6 +273,7 @@ pub fn repair(edit current: Plan, neighbors: Neighbors) -> List<Ruling> {
   claim plan.is_safe_change(old current, current)
   claim account_for(result, old current, current, neighbors)
   claim every ruling in result { is_sound(ruling, current, neighbors) }
+  claim is_finished(result, current, neighbors)
 
   pockets = find(current, neighbors)
   var progress = Progress {
@@ -170,19 +286,25 @@ pub fn repair(edit current: Plan, neighbors: Neighbors) -> List<Ruling> {
     progress.isolated.has(name) == any pocket in pockets { pocket.codes.has(name) }
   }
 
+  proof mains_start_connected(pockets, progress.isolated, current, neighbors)
+
   // A move frees capacity and extends a main territory, so it may unblock an earlier pocket. Main
   // territories only grow, so each pocket moves at most once.
   loop {
     // The moves so far are sound, and are all that has changed.
     invariant progress.is_on_track(current, neighbors)
+    invariant progress.misses_no_pocket(current, neighbors)
 
     moves_before = progress.moves.size
     var left = List<Ruling>()
     for at, pocket in pockets {
       // The same holds within a pass.
       invariant progress.is_on_track(current, neighbors)
+      invariant progress.misses_no_pocket(current, neighbors)
       invariant are_rulings_on(left, pockets[..at]) and progress.moves.size >= moves_before
       invariant progress.moves.size > moves_before or progress.still_leaves(left)
+      invariant progress.moves.size > moves_before
+        or progress.has_tried(pockets[..at], left, current, neighbors)
 
       if not progress.isolated.has(pocket.codes[0]) { continue }
       proof isolated_is_whole(progress, pocket, current, neighbors)
@@ -195,6 +317,7 @@ pub fn repair(edit current: Plan, neighbors: Neighbors) -> List<Ruling> {
 
     if progress.moves.size == moves_before {
       proof last_pass_accounts_for_all(progress, left, current, neighbors)
+      proof last_pass_finishes(progress, left, current, neighbors)
       return progress.moves + left
     }
   }
@@ -202,15 +325,27 @@ pub fn repair(edit current: Plan, neighbors: Neighbors) -> List<Ruling> {
 
 fn Progress.move(edit self, edit current: Plan, pocket: Piece, taker: Depot, neighbors: Neighbors) {
   proved require @is_on_track(current, neighbors) and @is_isolated(pocket) and @pockets.has(pocket)
+  proved require @misses_no_pocket(current, neighbors)
   proved require touches_main(pocket, taker, current, neighbors, @isolated)
   proved require plan.can_take(current, pocket.codes, taker)  // So the transfer is never refused.
   claim @pockets == old @pockets and identical(@before, old @before)
   claim @is_on_track(current, neighbors) and @moves.size > old @moves.size
+  claim @misses_no_pocket(current, neighbors)
 
+  proof isolated_is_whole(self, pocket, current, neighbors)
   if not current.transfer(pocket.codes, taker) { panic("judge asks the plan first") }
   join_main_territory(edit @isolated, pocket, taker, current, neighbors)
   @moves.push(Ruling { pocket, verdict: :move_to(taker) })
   proof move_stays_on_track(old self, self, pocket, taker, old current, current, neighbors)
+  proof mains_stay_connected(
+    pocket,
+    taker,
+    old @isolated,
+    @isolated,
+    old current,
+    current,
+    neighbors,
+  )
 }
 
 // A pocket that has moved also reconnects any of the taker's own pockets that it touches.
@@ -221,7 +356,10 @@ fn join_main_territory(
   current: Plan,
   neighbors: Neighbors,
 ) {
+  proved require pocket.codes.size > 0 and pieces.is_connected(pocket.codes, neighbors)
+  proved require every name in pocket.codes { current.depot_of(name) == taker }
   claim is_joined(pocket, taker, current, neighbors, old isolated, isolated)
+  claim joins_only_through(pocket, taker, current, neighbors, old isolated, isolated)
 
   joined = pieces.spread(
     pocket.codes,
@@ -235,4 +373,6 @@ fn join_main_territory(
 
     _ = isolated.swap_remove(code)
   }
+
+  proof spreading_joins(pocket, taker, joined, current, neighbors, old isolated, isolated)
 }
