@@ -282,10 +282,6 @@ pub fn repair(edit current: Plan, neighbors: Neighbors) -> List<Ruling> {
     isolated: Set.of(pockets.flat_map(pocket => pocket.codes)),
   }
 
-  prove every name: PostalCode {
-    progress.isolated.has(name) == any pocket in pockets { pocket.codes.has(name) }
-  }
-
   proof mains_start_connected(pockets, progress.isolated, current, neighbors)
 
   // A move frees capacity and extends a main territory, so it may unblock an earlier pocket. Main
@@ -300,6 +296,8 @@ pub fn repair(edit current: Plan, neighbors: Neighbors) -> List<Ruling> {
     for at, pocket in pockets {
       // The same holds within a pass.
       invariant progress.is_on_track(current, neighbors)
+
+      // The isolated codes are still just those that are cut off from a main territory.
       invariant progress.misses_no_pocket(current, neighbors)
       invariant are_rulings_on(left, pockets[..at]) and progress.moves.size >= moves_before
       invariant progress.moves.size > moves_before or progress.still_leaves(left)
@@ -372,6 +370,17 @@ fn join_main_territory(
     }
 
     _ = isolated.swap_remove(code)
+  }
+
+  // Touching goes both ways, so the spread would have reached any of the taker's codes beside it.
+  prove every name in isolated {
+    every next in neighbors.touching(name) { neighbors.touching(next).has(name) }
+  }
+
+  prove every name in isolated {
+    every next in neighbors.touching(name) {
+      not joined.has(next) or current.depot_of(name) != taker
+    }
   }
 
   proof spreading_joins(pocket, taker, joined, current, neighbors, old isolated, isolated)

@@ -107,7 +107,6 @@ proof fn isolated_is_whole(progress: Progress, pocket: Piece, current: Plan, nei
 
   if any name in pocket.codes { progress.isolated.has(name) } {
     prove every move in progress.moves { move.pocket != pocket }
-    prove every move in progress.moves { pieces.are_apart(move.pocket, pocket) }
     prove every name in pocket.codes { current.depot_of(name) == pocket.depot }
     prove pieces.is_connected(pocket.codes, neighbors)
     prove not pieces.is_cut_by(pocket.codes, progress.isolated, neighbors)
@@ -261,7 +260,6 @@ proof fn spreading_joins(
       every name in joined { half.has(name) == half.has(pocket.codes[0]) }
     }
   } by {
-    prove not pieces.is_cut_by(joined, half, neighbors)
     prove not pieces.is_cut_by(pocket.codes, half, neighbors)
     pieces.stays_in_one_half(pocket.codes, joined, half, neighbors, joined.size)
   }
@@ -331,5 +329,4 @@ proof fn last_pass_finishes(
   }
 
   prove every name: PostalCode { progress.isolated.has(name) == is_left(name, left) }
-  prove every name: PostalCode { is_left(name, progress.moves + left) == is_left(name, left) }
 }
