@@ -11,7 +11,7 @@ plumbing, heating and electrical work. It lists every customer who changes hands
 | Option | Contents |
 |-|-|
 | `--shapes` | GeoJSON polygons, each with the properties `depot` and `trade`. |
-| `--depots` | `depot,trade,capacity`, with a row for each trade that a depot offers. The capacity is a number of customers, or blank for no limit. A depot that's closing has one row, with just its name. |
+| `--depots` | `depot,trade,capacity`, with a row for each trade that a depot offers. The capacity is a number of customers, or blank for no limit. A depot that's closing has one row, with the other two cells blank, as in `Old,,`. |
 | `--customers` | `customer,trade,postal_code,latitude,longitude,contract`, with a row for each trade that a customer uses. `contract` is yes or no. The postal code may be blank. |
 | `--neighbors` | `postal_code,neighbor`, with a row for each pair of codes that touch, in either order. |
 
@@ -41,7 +41,8 @@ anything but these files, which it knows by their names and their headers.
 | `loads.csv` | Each depot's customers today, gained, lost and afterward, beside its capacity. |
 
 It exits with 0 once the reports are saved, even if they have exceptions. It exits with 1 for a
-mistake in an input, 2 for a wrong option or path, and 3 if the reports couldn't be saved.
+mistake in an input, 2 for a wrong option or path, and 3 if the reports couldn't be saved. If
+they were saved but the overview couldn't be printed, it exits with 101, or 141 for a closed pipe.
 
 ## What's proved, and what's tested
 These are proved of each trade's conversion, for any inputs once they've been read:
@@ -71,8 +72,8 @@ tested, and a file that's put there between the checks and the save isn't notice
 
 The proofs start after the files are read and stop before the rows are written, and they say nothing
 of a run that panics or never ends. These are only tested:
-- **Reading the four files,** and so each depot's offers, the shapes' corners and which codes touch,
-  on examples and on damaged input.
+- **Reading the four files,** and so each depot's offers, the shapes' corners, which codes touch and
+  which spellings are one code, on examples and on disguised and damaged input.
 - **Which neighbor gets a pocket** if several could, the order in which pockets are tried, and the
   reason that's given for one that stays.
 - **The alphabetical order** that breaks a tie, since the claims take it from the code.

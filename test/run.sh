@@ -19,7 +19,7 @@ expect_exit() {
   code=0
   "$PROGRAM" --shapes shapes.geojson --depots depots.csv --customers customers.csv \
     --neighbors neighbors.csv --out "$2" || code=$?
-  [ "$code" = "$1" ] || { echo "--out $2: expected exit code $1, but got $code"; exit 1; }
+  [ "$code" = "$1" ] || { echo "--out $2: expected exit code $1, but got $code" >&2; exit 1; }
 }
 
 for folder in result result/ ./result; do
@@ -30,6 +30,12 @@ done
 mkdir empty
 expect_exit 0 empty
 diff expected empty/heating.csv
+
+# If only the overview is lost, the reports are still saved.
+if [ -e /dev/full ]; then
+  expect_exit 101 unseen > /dev/full
+  diff expected unseen/heating.csv
+fi
 
 # Neither the inputs' folder nor a file is replaced.
 expect_exit 2 .
