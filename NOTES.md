@@ -1,6 +1,13 @@
 # Notes
 
 ## Open questions about the spec
+- **Is a code that isn't in the list of neighbors a real code?** It's taken for one, with a warning.
+  So `N/A`, `2134` for `02134`, `02134-1234`, or `SW1A1AA` for `SW1A 1AA` gets its own row, perhaps
+  with another depot than the real code's, and its customers count as covered. If the list is
+  complete, they could be named as exceptions, or the file refused.
+- **How large may a pocket be?** Any size. A code with 99 of A's customers and one of B's goes to B
+  if it's cut off from A's main territory, even just by a code that has no customers. There could be
+  a limit on its size, or on the share of its customers who would change hands.
 - **Who serves a customer where shapes overlap?** Nothing in the input says, so every depot whose
   shape covers the customer counts as serving them, and the customer counts once for each.
 - **What if a code's customers all belong to a depot that doesn't offer the trade?** Two of the
@@ -12,7 +19,15 @@
 - **What about a code with no customers in a trade?** There's nothing to count, and no outline of
   the code. It's placed by its customers in other trades. With none of those either, it gets no
   depot, even in the middle of a territory, and someone has to assign it by hand.
+- **Should someone who uses both of those other trades count once?** They count twice, once for each
+  row, so they outvote a neighbor who uses one. Counting once needs an id to mean one address.
 - **May a pocket be split?** No. It moves whole to one depot, or stays whole.
+- **May two full depots swap pockets?** No. Each move has to fit by itself, so both pockets stay.
+- **Will anyone work in the `--out` folder?** It's assumed not. A run replaces reports that were
+  edited by hand below their headers, and loses a file that arrives in the moment while it saves.
+  The alternative is to refuse any folder that isn't empty.
+- **Will the lists be opened in Excel?** It shows `02134` as `2134`, and rounds a long numeric id.
+  Writing `'02134` would stop that, but the `'` would show, and get in the way of other programs.
 
 ## Rules that must always hold
 1. A postal code has at most one depot for each trade.
@@ -21,8 +36,8 @@
 4. Every customer under contract has a depot afterward, or is named as an exception.
 5. Every customer who is gained, lost or transferred is listed.
 6. Repairing pockets never takes a depot over its capacity, or further over it.
-7. The output is all from one run, and never replaces an input, or a file that lacks a report's
-   name or its header.
+7. The output is all from one run, and never replaces an input, or a file that was there when the
+   save began and lacks a report's name or its header.
 
 ## Other rules
 - A customer on a shape's edge is inside it. Locations are rounded to seven decimal places.
@@ -41,7 +56,6 @@
 - Blank rows are skipped. Every other row needs as many cells as the header.
 - `contract` may also be y, n, true, false, 1 or 0. A blank one, or a blank coordinate, is refused.
 - A customer or a depot that's listed twice for one trade is refused.
-- When a code is placed by its customers in other trades, someone who uses both of those counts twice.
 - A depot's load is every customer in its codes, including those who were outside every shape.
 - Between pieces with as many customers, the main territory is the one with more codes, and then
   the one whose first code sorts last.
@@ -51,4 +65,7 @@
 - A pocket with no customers may go to a depot that's full.
 - The lists have a byte-order mark, and a `'` before any cell that a spreadsheet would run as a
   formula. The three assignment tables have neither.
+- `--out` can't be a link, `.` or another user's folder. New reports don't keep the old files'
+  permissions, so to keep them private, restrict the folder.
+- A quoted cell may span lines, so two stray quotes in a column of notes can hide the rows between.
 - If two runs save to one folder at once, either may stop with exit code 3, saying that it's busy.
