@@ -109,6 +109,127 @@ test "a character that can't be seen doesn't make a second depot, or a postal co
   })
 }
 
+// Replaces the inputs. A has longitudes 0 to 10 and B has 8 to 20, for plumbing, and neither has a
+// limit on its capacity.
+fn write_plumbers(rows: [Text], borders: Str) {
+  write_file("shapes", collection(plumbers_shapes()))
+  write_file("depots", "depot,trade,capacity\nA,plumbing,\nB,plumbing,\n")
+  header = "customer,trade,postal_code,latitude,longitude,contract"
+  write_file("customers", "{header}\n{rows.join("\n")}\n")
+  write_file("neighbors", "postal_code,neighbor\n{borders}")
+}
+
+fn plumbers_shapes() -> List<Text> {
+  [
+    feature("A", "plumbing", "[{box(0, 0, 10, 2)}]"),
+    feature("B", "plumbing", "[{box(8, 0, 20, 2)}]"),
+  ]
+}
+
+// The overview's rows that aren't all zeros, with single spaces.
+fn figures_in(overview: Str) -> List<Text> {
+  rows = overview.lines()[1..].map(line => line.words().list().join(" "))
+  rows.filter(row => not row.ends_with(" 0 0 0"))
+}
+
+test "a code that isn't in the list of neighbors gets no depot, and covers nobody" with scenarios {
+  with_tool(() => {
+    write_plumbers(
+      [
+        "c1,plumbing,02134,1,1,yes",
+        "c2,plumbing,02134,1,1,yes",
+        "c3,plumbing,02135,1,15,no",
+        "c4,plumbing,2134,1,1,yes",
+        "c5,plumbing,02134-1234,1,15,yes",
+        "c6,plumbing,N/A,1,1,yes",
+        "c7,plumbing,N/A,1,15,no",
+      ],
+      "02134,02135\n",
+    )
+    ran = run_command(command)
+    expect ran.exit_code == 0
+    expect report_lines("plumbing.csv")[1..] == ["02134,A", "02135,B"]
+    expect report_lines("exceptions.csv")[1..] == [
+      "plumbing,c4,2134,A,postal code isn't in the list of neighbors",
+      "plumbing,c5,02134-1234,B,postal code isn't in the list of neighbors",
+      "plumbing,c6,N/A,A,postal code isn't in the list of neighbors",
+    ]
+    expect report_lines("changes.csv")[1..] == [
+      "plumbing,c4,2134,yes,lost,A,",
+      "plumbing,c5,02134-1234,yes,lost,B,",
+      "plumbing,c6,N/A,yes,lost,A,",
+      "plumbing,c7,N/A,no,lost,B,",
+    ]
+    expect figures_in(ran.stdout) == [
+      "codes assigned 2 0 0",
+      "customers kept 3 0 0",
+      "customers lost 4 0 0",
+      "contract exceptions 3 0 0",
+    ]
+    expect ran.stderr.lines() == [
+      "postalize: warning: 02134-1234 isn't in the list of neighbors",
+      "postalize: warning: 2134 isn't in the list of neighbors",
+      "postalize: warning: N/A isn't in the list of neighbors",
+    ]
+  })
+}
+
+test "a code that's listed with a blank neighbor is real" with scenarios {
+  with_tool(() => {
+    write_plumbers(
+      [
+        "c1,plumbing,01,1,1,no",
+        "c2,plumbing,01,1,1,no",
+        "c3,plumbing,02,1,15,yes",
+        "c4,plumbing,09,1,1,yes",
+      ],
+      "01,02\n09,\n",
+    )
+    ran = run_command(command)
+    expect ran.exit_code == 0 and ran.stderr == ""
+    expect report_lines("plumbing.csv")[1..] == ["01,A", "02,B", "09,A"]
+    expect figures_in(ran.stdout)
+      == ["codes assigned 3 0 0", "pockets left 1 0 0", "customers kept 4 0 0"]
+  })
+}
+
+test "an unlisted code has no row in any trade, and is the cause even outside every shape"
+    with scenarios {
+  with_tool(() => {
+    write_plumbers(
+      [
+        "c1,plumbing,01,1,1,no",
+        "c2,heating,77,1,1,yes",
+        "c3,heating,77,1,30,yes",
+        "c4,plumbing,,1,1,yes",
+      ],
+      "01,\n",
+    )
+    heating = feature("A", "heating", "[{box(0, 0, 10, 2)}]")
+    write_file("shapes", collection(plumbers_shapes() + [heating]))
+    write_file("depots", "depot,trade,capacity\nA,plumbing,\nB,plumbing,\nA,heating,\n")
+    ran = run_command(command)
+    expect ran.exit_code == 0
+    for name in ["plumbing", "heating", "electrical", "codes", "pockets"] {
+      expect not report_lines("{name}.csv").any(line => line.contains("77"))
+    }
+
+    expect report_lines("exceptions.csv")[1..] == [
+      "plumbing,c4,,A,has no postal code",
+      "heating,c2,77,A,postal code isn't in the list of neighbors",
+      "heating,c3,77,,postal code isn't in the list of neighbors",
+    ]
+    expect figures_in(ran.stdout) == [
+      "codes assigned 1 1 0",
+      "customers kept 1 0 0",
+      "customers lost 1 1 0",
+      "customers outside 0 1 0",
+      "contract exceptions 1 2 0",
+    ]
+    expect ran.stderr == "postalize: warning: 77 isn't in the list of neighbors\n"
+  })
+}
+
 // Adds the code 04, which West wins but which touches only East's 02.
 fn add_pocket() {
   write_file("neighbors", "postal_code,neighbor\n01,02\n02,03\n02,04\n")
