@@ -36,12 +36,12 @@ pub fn convert(inputs: Inputs, trade: Trade) -> Conversion {
     code.customers == result.customers.filter(each => each.customer.code == name)
   }
 
-  // No customer is dropped, and nor is the code of any customer in any trade.
+  // The plan has every code that's in the list of neighbors, and no other.
+  claim every name: PostalCode { result.plan.codes.has(name) == inputs.neighbors.has(name) }
+
+  // No customer is dropped.
   claim result.customers.map(each => each.customer)
     == inputs.customers.filter(customer => customer.trade == trade)
-  claim every customer in inputs.customers {
-    if customer.code is some(name) { result.plan.codes.has(name) }
-  }
 
   // Each is served today by the depots whose shapes for this trade cover them.
   claim every each in result.customers { inputs.drawing.agrees_with(each, trade) }
@@ -104,6 +104,19 @@ pub proof fn spares_customers(inputs: Inputs, trade: Trade, placed: Placed, depo
     prove converted.plan.codes[name].depot is not none
     prove after == converted.plan.codes[name].depot
   }
+}
+
+// The new software only has the listed codes, so a depot for any other would serve nobody.
+pub proof fn covers_or_names(inputs: Inputs, trade: Trade, placed: Placed) {
+  spec converted = convert(inputs, trade)
+
+  require converted.customers.has(placed) and placed.customer.has_contract
+
+  claim changes.list_exceptions(converted.customers, converted.plan).has(placed)
+    or (placed.customer.code is some(name)
+      and inputs.neighbors.has(name)
+      and converted.plan.depot_of(name) is some(depot)
+      and inputs.depots.offers(trade).has(depot))
 }
 
 fn known_codes(inputs: Inputs) -> List<PostalCode> {

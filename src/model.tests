@@ -50,7 +50,10 @@ fn Model.customers_in(self, codes: [Int]) -> List<Home> {
   @customers().filter(home => home.code is some(code) and codes.has(code))
 }
 
+fn Model.is_listed(self, code: Int) -> Bool { @borders.any(((a, b)) => code == a or code == b) }
+
 fn Model.award(self, code: Int) -> Int? {
+  if not @is_listed(code) { return none }
   var voters = @customers_in([code]), best: Int? = none, best_score = (0, 0)
   if voters.is_empty() { voters = @homes.filter(home => home.code == code) }
   for depot in depots_where(each => @offers(each)) {
@@ -178,6 +181,8 @@ pub fn Model.exception_rows(self) -> List<Text> {
   @customers().filter(home => home.has_contract and @depot_after(home) is none).map(home => {
     cause = if home.code is none {
       "has no postal code"
+    } else if home.code is some(code) and not @is_listed(code) {
+      "postal code isn't in the list of neighbors"
     } else if @serving(home).is_empty() {
       "is outside every shape"
     } else {
@@ -208,12 +213,6 @@ pub fn Model.pocket_rows(self) -> List<Text> {
   moved + left
 }
 
-fn Model.is_listed(self, code: Int) -> Bool { @borders.any(((a, b)) => code == a or code == b) }
-
-fn Model.known_codes(self) -> List<Int> {
-  codes_where(code => @is_listed(code) or @homes.any(home => home.code == code))
-}
-
 fn Model.basis(self, code: Int) -> Str {
   homes = @customers_in([code])
   served_count = homes.count(home => not @serving(home).is_empty())
@@ -232,7 +231,7 @@ fn Model.basis(self, code: Int) -> Str {
 }
 
 pub fn Model.code_rows(self) -> List<Text> {
-  @known_codes().map(code => {
+  codes_where(code => @is_listed(code)).map(code => {
     homes = @customers_in([code])
     serving = depots_where(depot => @served(homes, depot) > 0)
     counts = serving.map(depot => "{name_of(depot)} {@served(homes, depot)}").join(" | ")
@@ -270,7 +269,7 @@ pub fn Model.depot_warnings(self) -> List<Text> {
 
 // These are the same for every trade.
 pub fn Model.code_warnings(self) -> List<Text> {
-  unlisted = @known_codes().filter(code => not @is_listed(code))
+  unlisted = codes_where(code => not @is_listed(code) and @homes.any(home => home.code == code))
   unlisted.map(code => "{code} isn't in the list of neighbors")
 }
 

@@ -60,6 +60,7 @@ const kinds_of_row: [Str] = [
   ",lost,",
   ",outside,",
   ",has no postal code",
+  ",postal code isn't in the list",
   ",is outside every shape",
   ",today's depot doesn't offer",
   ",it touches no other",
