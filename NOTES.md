@@ -1,10 +1,6 @@
 # Notes
 
 ## Open questions about the spec
-- **Is a code that isn't in the list of neighbors a real code?** It's taken for one, with a warning.
-  So `N/A`, `2134` for `02134`, `02134-1234`, or `SW1A1AA` for `SW1A 1AA` gets its own row, perhaps
-  with another depot than the real code's, and its customers count as covered. If the list is
-  complete, they could be named as exceptions, or the file refused.
 - **How large may a pocket be?** Any size. A code with 99 of A's customers and one of B's goes to B
   if it's cut off from A's main territory, even just by a code that has no customers. There could be
   a limit on its size, or on the share of its customers who would change hands.
@@ -32,12 +28,13 @@
 ## Rules that must always hold
 1. A postal code has at most one depot for each trade.
 2. A depot never gets a code for a trade that it doesn't offer.
-3. A code whose customers all belong to one depot stays with it, even if it's an isolated pocket.
-4. Every customer under contract has a depot afterward, or is named as an exception.
+3. A real code whose customers all belong to one depot stays with it, even if it's a pocket.
+4. Every customer under contract has a depot through a real code, or is named as an exception.
 5. Every customer who is gained, lost or transferred is listed.
 6. Repairing pockets never takes a depot over its capacity, or further over it.
 7. The output is all from one run, and never replaces an input, or a file that was there when the
    save began and lacks a report's name or its header.
+8. Every code in an assignment table is real, which means that it's in the list of neighbors.
 
 ## Other rules
 - A customer on a shape's edge is inside it. Locations are rounded to seven decimal places.
@@ -49,8 +46,9 @@
 - Postal codes that look alike are one code, and the same goes for depots. Invisible characters are
   ignored, a run of any spaces is one space, any dash is a hyphen, and a wide digit is a plain one.
 - "First by name" goes by the alphabet, ignoring case and accents.
-- Postal codes are text, so `02134` and `2134` differ. A code that isn't in the list of neighbors
-  touches nothing, and gets a warning.
+- Postal codes are text, so `02134` and `2134` differ. What a mistyped code meant is never guessed.
+- The lists show a customer's code even if it isn't real. That's then the cause in exceptions.csv,
+  whether or not a shape covers them.
 - A depot that has a shape for a trade that it doesn't offer gets a warning, and a row in loads.csv.
 - A CSV file may use commas, semicolons, tabs or bars, and a coordinate may have a decimal comma.
 - Blank rows are skipped. Every other row needs as many cells as the header.

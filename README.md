@@ -13,7 +13,11 @@ plumbing, heating and electrical work. It lists every customer who changes hands
 | `--shapes` | GeoJSON polygons, each with the properties `depot` and `trade`. |
 | `--depots` | `depot,trade,capacity`, with a row for each trade that a depot offers. The capacity is a number of customers, or blank for no limit. A depot that's closing has one row, with the other two cells blank, as in `Old,,`. |
 | `--customers` | `customer,trade,postal_code,latitude,longitude,contract`, with a row for each trade that a customer uses. `contract` is yes or no. The postal code may be blank. |
-| `--neighbors` | `postal_code,neighbor`, with a row for each pair of codes that touch, in either order. |
+| `--neighbors` | `postal_code,neighbor`, with a row for each pair of codes that touch, in either order. A code that touches nothing is listed with a blank neighbor, as in `02554,`. |
+
+The list of neighbors is also the list of real codes: a code is real if it's in either column. Any
+other gets a warning, and no row in the assignment tables, codes.csv or pockets.csv. Its customers
+will have no depot, and those under contract are exceptions.
 
 ## What it does, for each trade
 1. A customer is served today by every depot whose shape covers them.
@@ -48,12 +52,14 @@ they were saved but the overview couldn't be printed, it exits with 101, or 141 
 These are proved of each trade's conversion, for any inputs once they've been read:
 - Every customer in the trade takes part, and is served today by just the depots whose shapes for
   that trade cover them, by the winding rule and with edges and holes.
-- Before pockets are repaired, each code has the depot that step 2 gives it, including ties and codes
-  with no customers. It has none only if no depot that offers the trade serves anyone who's counted.
-- A code has at most one depot for a trade, and that depot offers the trade.
-- If a code's served customers all belong to a depot that offers the trade, the code ends up with a
+- Before pockets are repaired, each real code has the depot that step 2 gives it, including ties and
+  codes with no customers. It has none only if no depot that offers the trade serves anyone who's
+  counted.
+- A code has at most one depot for a trade, and that depot offers the trade. A code that isn't in
+  the list of neighbors has none.
+- If a real code's served customers all belong to a depot that offers the trade, it ends up with a
   depot that they all belong to, so none of them is transferred.
-- A customer who has a postal code, and is served by a depot that offers the trade, is never lost.
+- A customer who has a real code, and is served by a depot that offers the trade, is never lost.
 - Each pocket that's listed is a whole connected group of one depot's codes, and its codes end up
   where the list says. Its depot keeps another group with at least as many customers. Every code
   that's in no moved pocket keeps the depot that step 2 gave it.
@@ -62,7 +68,8 @@ These are proved of each trade's conversion, for any inputs once they've been re
 - No pocket is missed: apart from the pockets that are listed as left, each depot's codes end up
   connected. A pocket is left only if no depot whose main territory it touches may take it whole and
   has room.
-- Every customer under contract has a depot or is an exception, and nobody else is an exception.
+- Every customer under contract has a depot through a real code or is an exception, and nobody else
+  is an exception.
 - A customer is left out of the changes only if one depot serves them today and keeps them, and is
   called gained, lost, transferred, settled or outside as the table above says.
 
@@ -72,8 +79,8 @@ tested, and a file that's put there between the checks and the save isn't notice
 
 The proofs start after the files are read and stop before the rows are written, and they say nothing
 of a run that panics or never ends. These are only tested:
-- **Reading the four files,** and so each depot's offers, the shapes' corners, which codes touch and
-  which spellings are one code, on examples and on disguised and damaged input.
+- **Reading the four files,** and so each depot's offers, the shapes' corners, which codes are real,
+  which touch and which spellings are one code, on examples and on disguised and damaged input.
 - **Which neighbor gets a pocket** if several could, the order in which pockets are tried, and the
   reason that's given for one that stays.
 - **The alphabetical order** that breaks a tie, since the claims take it from the code.

@@ -65,12 +65,14 @@ pub fn list_exceptions(customers: [Placed], in_force: Plan) -> List<Placed> {
 
 pub table Cause | text: Str {
   no_code       | "has no postal code"
+  not_listed    | "postal code isn't in the list of neighbors"
   not_drawn     | "is outside every shape"
   not_offered   | "today's depot doesn't offer the trade"
 }
 
 // Why a customer has no depot in a plan. By Plan's claims, there are no other causes.
-pub fn why_uncovered(placed: Placed) -> Cause {
-  if placed.customer.code is none { return :no_code }
+pub fn why_uncovered(placed: Placed, in_force: Plan) -> Cause {
+  name = placed.customer.code else return :no_code
+  if not in_force.codes.has(name) { return :not_listed }
   if placed.today.is_empty() { :not_drawn } else { :not_offered }
 }

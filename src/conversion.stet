@@ -62,7 +62,7 @@ pub fn convert(inputs: Inputs, trade: Trade) -> Conversion {
   placed = inputs.customers
     .filter(customer => customer.trade == trade)
     .map(customer => inputs.drawing.place(customer, trade))
-  var draft = Plan(placed, known_codes(inputs), inputs.depots.offers(trade))
+  var draft = Plan(placed, inputs.neighbors.codes(), inputs.depots.offers(trade))
   award_empty_codes(edit draft, inputs, trade)
   awarded: ProofOnly<Plan> = proof_only(draft)
   rulings = pockets.repair(edit draft, inputs.neighbors)
@@ -84,10 +84,12 @@ pub proof fn spares_customers(inputs: Inputs, trade: Trade, placed: Placed, depo
   spec after = changes.depot_after(placed, converted.plan)
   spec in_code = converted.customers.filter(each => each.customer.code == placed.customer.code)
 
-  require converted.customers.has(placed) and placed.customer.code is not none
+  require converted.customers.has(placed)
+  require placed.customer.code is some(listed) and inputs.neighbors.has(listed)
   require placed.today.has(depot) and inputs.depots.offers(trade).has(depot)
 
-  // Someone who has a postal code, and whose depot offers the trade, is never left without one.
+  // Someone whose postal code is listed, and whose depot offers the trade, is never left without
+  // one.
   claim after is some(next) and inputs.depots.offers(trade).has(next)
 
   // If their depot serves everyone in the code that anyone serves, they aren't transferred.
@@ -117,23 +119,6 @@ pub proof fn covers_or_names(inputs: Inputs, trade: Trade, placed: Placed) {
       and inputs.neighbors.has(name)
       and converted.plan.depot_of(name) is some(depot)
       and inputs.depots.offers(trade).has(depot))
-}
-
-fn known_codes(inputs: Inputs) -> List<PostalCode> {
-  claim every customer in inputs.customers {
-    if customer.code is some(name) { result.has(name) }
-  }
-
-  var codes = Set.of(inputs.neighbors.codes())
-  for at, customer in inputs.customers {
-    invariant every done in inputs.customers[..at] {
-      if done.code is some(name) { codes.has(name) }
-    }
-
-    if customer.code is some(name) { codes.add(name) }
-  }
-
-  codes.keys()
 }
 
 // Every customer in the code, whatever their trade, placed by this trade's shapes.
@@ -205,7 +190,8 @@ fn find_landmarks(draft: Plan, inputs: Inputs, trade: Trade) -> Map<PostalCode, 
       }
     }
 
-    if customer.code is some(name) and draft.codes[name].customers.is_empty() {
+    name = customer.code else continue
+    if draft.codes.get(name) is some(code) and code.customers.is_empty() {
       landmarks.get_or_insert(name, []).push(inputs.drawing.place(customer, trade))
     }
   }

@@ -85,6 +85,7 @@ test "the lists name everyone who changes hands or isn't covered" with scenarios
 test "a code with no customers in a trade is placed by those in other trades" with scenarios {
   with_tool(() => {
     write_file("customers", "{customer_rows}\nkay,electrical,05,1,8,no\nlu,electrical,06,1,2,no")
+    write_file("neighbors", "postal_code,neighbor\n01,02\n02,03\n05,\n06,\n")
     expect run_command(command).exit_code == 0
     expect report_lines("plumbing.csv")[1..] == ["01,West", "02,East", "05,East", "06,West"]
     expect report_lines("heating.csv")[1..] == ["01,West", "06,West"]

@@ -28,18 +28,14 @@ pub spec fn customers_of(codes: Map<PostalCode, Code>, depot: Depot) -> Int {
   codes.values().sum(code => if code.depot == depot { code.customers.size } else { 0 })
 }
 
-// Awards each code by its counts. `known` may name codes that have no customers.
+// Awards each of the `known` codes by its counts. A customer in any other code is left out.
 pub fn Plan.new(customers: [Placed], known: [PostalCode], take offers: Offers) -> Plan {
   claim result.offers == old offers
-  claim every placed in customers {
-    if placed.customer.code is some(name) { result.codes.has(name) }
-  }
-
   claim every name, code in result.codes {
     code.customers == customers.filter(placed => placed.customer.code == name)
   }
 
-  claim every name in known { result.codes.has(name) }
+  claim every name: PostalCode { result.codes.has(name) == known.has(name) }
   claim every _, code in result.codes { awards.is_award(code.customers, result.offers, code.depot) }
 
   groups = group_by_code(customers, known)
@@ -72,11 +68,7 @@ fn count_loads(codes: [Code]) -> Map<Depot, Int> {
 }
 
 fn group_by_code(customers: [Placed], known: [PostalCode]) -> Map<PostalCode, List<Placed>> {
-  claim every name in known { result.has(name) }
-  claim every placed in customers {
-    if placed.customer.code is some(name) { result.has(name) }
-  }
-
+  claim every name: PostalCode { result.has(name) == known.has(name) }
   claim every name, group in result {
     group == customers.filter(placed => placed.customer.code == name)
   }
@@ -88,7 +80,8 @@ fn group_by_code(customers: [Placed], known: [PostalCode]) -> Map<PostalCode, Li
       group == customers[..at].filter(earlier => earlier.customer.code == name)
     }
 
-    if placed.customer.code is some(name) { groups.get_or_insert(name, []).push(placed) }
+    name = placed.customer.code else continue
+    if edit groups.get(name) is some(group) { group.push(placed) }
   }
 
   groups

@@ -1,6 +1,6 @@
 import ./samples { placed, unlimited }
 
-test "each code is awarded by its own customers" {
+test "each known code is awarded by its own customers" {
   customers = [
     placed("A", "1"),
     placed("B", "2"),
@@ -9,8 +9,9 @@ test "each code is awarded by its own customers" {
     placed("A", "3"),
     placed("", "4"),
     placed("A"),
+    placed("A", "6"),
   ]
-  plan = Plan(customers, ["2", "5"], unlimited("AB"))
+  plan = Plan(customers, ["1", "2", "3", "4", "5"], unlimited("AB"))
   expect plan.codes.keys().sorted() == ["1", "2", "3", "4", "5"]
   expect plan.depot_of("1") == "B" and plan.depot_of("2") == "B" and plan.depot_of("3") == "A"
   expect plan.depot_of(each("4", "5", "6")) is none
@@ -28,7 +29,7 @@ fn plan_with_capacity(limit: Size) -> Plan {
     placed("A", "3"),
     placed("B", "4"),
   ]
-  Plan(customers, ["5"], offers)
+  Plan(customers, ["1", "2", "3", "4", "5"], offers)
 }
 
 test "a transfer may fill a depot exactly" {

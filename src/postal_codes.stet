@@ -9,6 +9,7 @@ pub type PostalCode = Text
 // Returns the one spelling that's used for a code: plain, and in capitals.
 pub fn normalize(written: Str) -> PostalCode { unicode.upper(spelling.plain(written)) }
 
+// The list of real codes, with those that each one touches.
 pub type Neighbors { by_code: Map<PostalCode, List<PostalCode>> }
   // Touching goes both ways.
   claim every code, others in @by_code {

@@ -71,7 +71,7 @@ fn exception_list(conversions: [Conversion]) -> Text {
           placed.customer.id,
           placed.customer.code else "",
           placed.today.join(" | "),
-          changes.why_uncovered(placed).text,
+          changes.why_uncovered(placed, converted.plan).text,
         ])
       }
     }

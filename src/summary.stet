@@ -3,7 +3,7 @@ import unicode
 import ./changes { Outcome }
 import ./conversion { Conversion }
 import ./depots { Capacity, Depot }
-import ./postal_codes { Neighbors }
+import ./postal_codes { Neighbors, PostalCode }
 
 // A depot's customers in one trade. A customer in an overlap counts in each of their depots'
 // `today`. `capacity` is none if the depot has a shape for the trade but doesn't offer it.
@@ -89,9 +89,13 @@ pub fn warnings(conversions: [Conversion], neighbors: Neighbors) -> List<Text> {
   }
 
   // This is often a code that lost its leading zero in a spreadsheet.
-  unlisted = Set.of(
-    conversions.flat_map(each => each.plan.codes.keys().filter(code => not neighbors.has(code)))
-  )
+  var unlisted = Set<PostalCode>()
+  for converted in conversions {
+    for placed in converted.customers {
+      if placed.customer.code is some(code) and not neighbors.has(code) { unlisted.add(code) }
+    }
+  }
+
   for code in unlisted.keys().sorted() { found.push("{code} isn't in the list of neighbors") }
 
   found
