@@ -18,7 +18,13 @@ pub const depot_names: [Str] = ["ash", "Élm", "Oak"]
 pub data Office { shape: (Int, Int)?, capacity: Capacity? }
 
 pub data Home { id: Text, trade: Trade, code: Int?, x: Int, has_contract: Bool }
-pub data Company { offices: Map<Trade, List<Office>>, homes: List<Home>, borders: List<(Int, Int)> }
+
+pub data Company {
+  offices: Map<Trade, List<Office>>,
+  homes: List<Home>,
+  borders: List<(Int, Int)>,
+  max_transfers: Size,
+}
 
 // One trade has most of the customers, so it has crowded codes and the others have empty ones.
 pub fn random_company(seed: Int) -> Company {
@@ -41,7 +47,8 @@ pub fn random_company(seed: Int) -> Company {
   }
 
   borders = List.filled_by(6 + rng.below(8), _ => (rng.below(code_count), rng.below(code_count)))
-  Company { offices, homes, borders }
+  max_transfers = if rng.below(2) == 0 { rng.below(3) } else { rng.below(12) }
+  Company { offices, homes, borders, max_transfers }
 }
 
 fn random_office(edit rng: random.Rng, depot: Int) -> Office {
@@ -93,5 +100,6 @@ pub fn Company.inputs(self) -> Inputs {
     customers: customers.read(customer_rows),
     neighbors: postal_codes.read_neighbors("postal_code,neighbor\n{border_rows}"),
     depots: known,
+    max_transfers: @max_transfers,
   }
 }

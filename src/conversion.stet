@@ -14,6 +14,7 @@ pub data Inputs {
   drawing: Drawing,
   customers: List<Customer>,
   neighbors: Neighbors,
+  max_transfers: Size,  // How many customers moving one pocket may leave transferred.
 }
 
 pub data Conversion {
@@ -119,6 +120,20 @@ pub proof fn covers_or_names(inputs: Inputs, trade: Trade, placed: Placed) {
       and inputs.neighbors.has(name)
       and converted.plan.depot_of(name) is some(depot)
       and inputs.depots.offers(trade).has(depot))
+}
+
+// However much a move tidies the map, it uproots no more customers than the limit.
+pub proof fn limits_transfers(inputs: Inputs, trade: Trade, ruling: Ruling) {
+  spec converted = convert(inputs, trade)
+  spec transferred_count = converted.customers.count(placed => {
+    placed.customer.code is some(name)
+      and ruling.pocket.codes.has(name)
+      and changes.outcome(placed.today, changes.depot_after(placed, converted.plan)) is :transferred
+  })
+
+  require converted.rulings.has(ruling) and ruling.verdict is :move_to(_)
+
+  claim transferred_count <= inputs.max_transfers
 }
 
 // Every customer in the code, whatever their trade, placed by this trade's shapes.

@@ -56,6 +56,7 @@ fn read_inputs(options: Options) -> Inputs {
     customers: read_input(options.customers, text => customers.read(text)),
     neighbors: read_input(options.neighbors, text => postal_codes.read_neighbors(text)),
     depots: known,
+    max_transfers: 10,
   }
 }
 

@@ -11,6 +11,7 @@ pub type Model {
   offices: List<Office>,
   homes: List<Home>,
   borders: List<(Int, Int)>,
+  max_transfers: Int,
   owners: List<Int?> = [],
   moves: List<Move> = [],
 }
@@ -21,6 +22,7 @@ pub fn Model.new(company: Company, trade: Trade) -> Model {
     offices: company.offices[trade],
     homes: company.homes,
     borders: company.borders,
+    max_transfers: company.max_transfers,
   }
 
   model.owners = List.filled_by(code_count, code => model.award(code))
@@ -125,8 +127,13 @@ fn Model.allowed(self, pocket: [Int]) -> List<Int> {
   @touching(pocket).filter(depot => pocket.all(code => @may_hold(depot, code)))
 }
 
+fn Model.within_limit(self, pocket: [Int]) -> List<Int> {
+  served = @customers_in(pocket).filter(home => not @serving(home).is_empty())
+  @allowed(pocket).filter(depot => served.size - @served(served, depot) <= @max_transfers)
+}
+
 fn Model.taker_of(self, pocket: [Int]) -> Int? {
-  @allowed(pocket).filter(depot => @has_room(depot, pocket)).max_by(depot => {
+  @within_limit(pocket).filter(depot => @has_room(depot, pocket)).max_by(depot => {
     (@served(@customers_in(pocket), depot), @contacts(pocket, @main_territory(depot)), -depot)
   })
 }
@@ -204,6 +211,7 @@ fn Model.obstacle(self, pocket: [Int]) -> Str {
     return "it has a code whose customers all belong to one depot"
   }
 
+  if @within_limit(pocket).is_empty() { return "it would transfer too many customers" }
   "no neighboring depot that may take it has room"
 }
 

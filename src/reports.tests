@@ -65,6 +65,7 @@ const kinds_of_row: [Str] = [
   ",today's depot doesn't offer",
   ",it touches no other",
   ",it has a code whose",
+  ",it would transfer too many",
   ",no neighboring depot",
   ",pocket repair,",
   ",location,",
@@ -132,6 +133,7 @@ test "damaged input is refused or converted, without a panic" (position: u16, ne
     customers: customers.read(texts[2]),
     neighbors: postal_codes.read_neighbors(texts[3]),
     depots: known,
+    max_transfers: 10,
   } catch _ {
     return
   }

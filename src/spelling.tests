@@ -63,6 +63,7 @@ fn reports_with(spell: fn(Str) -> Text) -> List<Report> {
     customers: customers.read(rows),
     neighbors: postal_codes.read_neighbors("postal_code,neighbor\n{borders}"),
     depots: known,
+    max_transfers: 10,
   }
 
   reports.every_report(Trade.all.map(trade => conversion.convert(inputs, trade)))
