@@ -1,9 +1,6 @@
 # Notes
 
 ## Open questions about the spec
-- **How large may a pocket be?** Any size. A code with 99 of A's customers and one of B's goes to B
-  if it's cut off from A's main territory, even just by a code that has no customers. There could be
-  a limit on its size, or on the share of its customers who would change hands.
 - **Who serves a customer where shapes overlap?** Nothing in the input says, so every depot whose
   shape covers the customer counts as serving them, and the customer counts once for each.
 - **What if a code's customers all belong to a depot that doesn't offer the trade?** Two of the
@@ -35,6 +32,7 @@
 7. The output is all from one run, and never replaces an input, or a file that was there when the
    save began and lacks a report's name or its header.
 8. Every code in an assignment table is real, which means that it's in the list of neighbors.
+9. No pocket that moves has more transferred customers than the limit.
 
 ## Other rules
 - A customer on a shape's edge is inside it. Locations are rounded to seven decimal places.
@@ -60,6 +58,10 @@
 - Pockets are tried smallest first, and again until none can move. A pocket goes to the neighbor
   that serves most of its customers, then to the one it touches most, then to the first by name.
 - A code whose customers are all in two depots' shapes may move between those two in a repair.
+- The limit on transfers counts all of a pocket's customers who are served today but not by the
+  taker, even those whom the award had already transferred.
+- A pocket stays because "it would transfer too many customers" if some neighbor may hold its codes,
+  and every such neighbor is past the limit. If one is within it but is full, the reason is room.
 - A pocket with no customers may go to a depot that's full.
 - The lists have a byte-order mark, and a `'` before any cell that a spreadsheet would run as a
   formula. The three assignment tables have neither.

@@ -26,10 +26,11 @@ will have no depot, and those under contract are exceptions.
    with no customers in this trade goes by where its customers in other trades are.
 3. A depot's main territory is its connected group of codes with the most customers, and any other
    group is a pocket. A pocket moves whole to a depot whose main territory it touches and that has
-   room, unless that would take away a code whose customers all belong to one depot.
+   room, unless that would take away a code whose customers all belong to one depot, or leave more
+   than 10 of the pocket's customers `transferred`: served today, but not by that depot.
 
-Capacity only limits the third step. A depot that the counts overload gets a warning. NOTES.md has
-the finer rules and the open questions.
+Capacity and the limit on transfers only apply to the third step. A depot that the counts overload
+gets a warning. NOTES.md has the finer rules and the open questions.
 
 ## What it writes
 It prints an overview, and replaces the `--out` folder in one step. It refuses a folder that holds
@@ -65,9 +66,10 @@ These are proved of each trade's conversion, for any inputs once they've been re
   that's in no moved pocket keeps the depot that step 2 gave it.
 - A pocket only moves to another depot whose codes it touches. If it has customers, that depot ends
   up within its capacity. Repairs never take any depot over its capacity, or further over it.
+- No pocket that moves has more transferred customers than the limit.
 - No pocket is missed: apart from the pockets that are listed as left, each depot's codes end up
-  connected. A pocket is left only if no depot whose main territory it touches may take it whole and
-  has room.
+  connected. A pocket is left only if no depot whose main territory it touches may take it whole, is
+  within the limit on transfers and has room.
 - Every customer under contract has a depot through a real code or is an exception, and nobody else
   is an exception.
 - A customer is left out of the changes only if one depot serves them today and keeps them, and is
@@ -86,7 +88,7 @@ of a run that panics or never ends. These are only tested:
 - **The alphabetical order** that breaks a tie, since the claims take it from the code.
 - **The text of the reports,** with the causes in exceptions.csv and all of codes.csv and loads.csv,
   and the overview and the warnings. All of that, and so the choice of moves too, is compared with a
-  separate slow model, for all three trades of 1,000 random companies.
+  separate slow model, for all three trades of 1,500 random companies.
 - **Saving,** under crashes, disk failures and simultaneous runs.
 
 Two million customer rows in 40,000 codes took 12 seconds and 1.2 GB.

@@ -10,6 +10,11 @@ fn contract_count(customers: [Placed], depot: Depot) -> Size {
   customers.count(placed => placed.customer.has_contract and placed.today.has(depot))
 }
 
+// How many of these customers are served today, but not by the depot.
+pub fn transfer_count(customers: [Placed], depot: Depot) -> Size {
+  customers.count(placed => not placed.today.is_empty() and not placed.today.has(depot))
+}
+
 // Whether the depot serves every customer here that anyone serves.
 pub fn serves_all(customers: [Placed], depot: Depot) -> Bool {
   customers.all(placed => placed.today.is_empty() or placed.today.has(depot))
@@ -58,6 +63,10 @@ spec fn votes(customers: [Placed], depot: Depot) -> Int {
 
 spec fn contract_votes(customers: [Placed], depot: Depot) -> Int {
   customers.count(placed => placed.customer.has_contract and placed.today.has(depot))
+}
+
+pub spec fn transfers(customers: [Placed], depot: Depot) -> Int {
+  customers.count(placed => placed.today.size > 0 and not placed.today.has(depot))
 }
 
 pub fn winner(customers: [Placed], offers: Offers) -> Depot? {

@@ -1,4 +1,6 @@
 // Takes one trade from its drawing to its plan.
+part proofs/conversion
+
 import ./awards
 import ./changes
 import ./customers { Customer }
@@ -52,13 +54,17 @@ pub fn convert(inputs: Inputs, trade: Trade) -> Conversion {
     awards.is_award(voters_of(name, code, inputs, trade), result.plan.offers, code.depot)
   }
 
-  // After that only the listed pockets move, each to a depot that it touches and that has room.
+  // After that only the listed pockets move, each to a depot that it touches, that has room
+  // and that's within the limit on transfers.
   claim pockets.account_for(result.rulings, result.awarded, result.plan, inputs.neighbors)
-  claim every ruling in result.rulings { pockets.is_sound(ruling, result.plan, inputs.neighbors) }
+  claim every ruling in result.rulings {
+    pockets.is_sound(ruling, result.plan, inputs.neighbors, inputs.max_transfers)
+  }
+
   claim plan.is_safe_change(result.awarded, result.plan)
 
-  // Every pocket that's still there is listed, and no neighbor that has room may take it.
-  claim pockets.is_finished(result.rulings, result.plan, inputs.neighbors)
+  // Every pocket that's still there is listed, and no neighbor may take it within those limits.
+  claim pockets.is_finished(result.rulings, result.plan, inputs.neighbors, inputs.max_transfers)
 
   placed = inputs.customers
     .filter(customer => customer.trade == trade)
@@ -66,7 +72,7 @@ pub fn convert(inputs: Inputs, trade: Trade) -> Conversion {
   var draft = Plan(placed, inputs.neighbors.codes(), inputs.depots.offers(trade))
   award_empty_codes(edit draft, inputs, trade)
   awarded: ProofOnly<Plan> = proof_only(draft)
-  rulings = pockets.repair(edit draft, inputs.neighbors)
+  rulings = pockets.repair(edit draft, inputs.neighbors, inputs.max_transfers)
   drawn = inputs.drawing.depots_in(trade)
   Conversion { trade, drawn, customers: placed, awarded, plan: draft, rulings }
 }
@@ -122,18 +128,28 @@ pub proof fn covers_or_names(inputs: Inputs, trade: Trade, placed: Placed) {
       and inputs.depots.offers(trade).has(depot))
 }
 
+// How many customers in these codes the list of changes calls transferred.
+spec fn transferred_in(names: [PostalCode], all: [Placed], after: Plan) -> Int {
+  all.count(placed => {
+    placed.customer.code is some(name)
+      and names.has(name)
+      and changes.outcome(placed.today, changes.depot_after(placed, after)) is :transferred
+  })
+}
+
 // However much a move tidies the map, it uproots no more customers than the limit.
 pub proof fn limits_transfers(inputs: Inputs, trade: Trade, ruling: Ruling) {
   spec converted = convert(inputs, trade)
-  spec transferred_count = converted.customers.count(placed => {
-    placed.customer.code is some(name)
-      and ruling.pocket.codes.has(name)
-      and changes.outcome(placed.today, changes.depot_after(placed, converted.plan)) is :transferred
-  })
 
   require converted.rulings.has(ruling) and ruling.verdict is :move_to(_)
 
-  claim transferred_count <= inputs.max_transfers
+  claim transferred_in(ruling.pocket.codes, converted.customers, converted.plan)
+    <= inputs.max_transfers
+
+  if ruling.verdict is :move_to(taker) {
+    prove every name in ruling.pocket.codes { converted.plan.depot_of(name) == taker }
+    transfers_add_up(converted.customers, converted.plan, ruling.pocket.codes, taker)
+  }
 }
 
 // Every customer in the code, whatever their trade, placed by this trade's shapes.

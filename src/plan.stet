@@ -115,6 +115,12 @@ pub spec fn customers_in(plan: Plan, names: [PostalCode]) -> Int {
   names.sum(name => if plan.codes.get(name) is some(code) { code.customers.size } else { 0 })
 }
 
+pub spec fn transfers_in(plan: Plan, names: [PostalCode], depot: Depot) -> Int {
+  names.sum(name => {
+    if plan.codes.get(name) is some(code) { awards.transfers(code.customers, depot) } else { 0 }
+  })
+}
+
 pub spec fn is_within_capacity(plan: Plan, depot: Depot) -> Bool {
   some(:at_most(limit)) = plan.offers.get(depot) else return true
   customers_of(plan.codes, depot) <= limit
@@ -141,6 +147,13 @@ pub fn Plan.customer_count(self, names: [PostalCode]) -> Int {
   claim result == customers_in(self, names)
 
   names.sum(name => @codes[name].customers.size)
+}
+
+// How many customers in these codes would be transferred if the depot had them.
+pub fn Plan.transfer_count(self, names: [PostalCode], depot: Depot) -> Int {
+  claim result == transfers_in(self, names, depot)
+
+  names.sum(name => awards.transfer_count(@codes[name].customers, depot))
 }
 
 // Even a depot that's over its capacity has room for codes with no customers.

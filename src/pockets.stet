@@ -135,6 +135,7 @@ pub fn find(current: Plan, neighbors: Neighbors) -> List<Piece> {
 pub table Obstacle | text: Str {
   no_neighbor      | "it touches no other depot's main territory"
   one_depot        | "it has a code whose customers all belong to one depot"
+  too_many         | "it would transfer too many customers"
   no_room          | "no neighboring depot that may take it has room"
 }
 
@@ -168,11 +169,17 @@ pub spec fn account_for(
     }
 }
 
-// A pocket that moved went to another depot, and touches more of that depot's territory. If it
-// brought any customers, that depot is within its capacity.
-pub spec fn is_sound(ruling: Ruling, after: Plan, neighbors: Neighbors) -> Bool {
+// A pocket that moved went to another depot, is within the limit on transfers, and touches more of
+// that depot's territory. If it brought any customers, that depot is within its capacity.
+pub spec fn is_sound(
+  ruling: Ruling,
+  after: Plan,
+  neighbors: Neighbors,
+  max_transfers: Size,
+) -> Bool {
   :move_to(taker) = ruling.verdict else return true
   taker != ruling.pocket.depot
+    and plan.transfers_in(after, ruling.pocket.codes, taker) <= max_transfers
     and (ruling.pocket.customer_count == 0 or plan.is_within_capacity(after, taker))
     and any code in ruling.pocket.codes {
       any next in neighbors.touching(code) {
@@ -181,26 +188,34 @@ pub spec fn is_sound(ruling: Ruling, after: Plan, neighbors: Neighbors) -> Bool 
     }
 }
 
-// No depot whose main territory touches the pocket may take it and has room.
+// No depot whose main territory touches the pocket may take it, is within the limit and has room.
 spec fn is_stuck(
   pocket: Piece,
   current: Plan,
   neighbors: Neighbors,
   isolated: Set<PostalCode>,
+  max_transfers: Size,
 ) -> Bool {
   every depot: Depot {
     not touches_main(pocket, depot, current, neighbors, isolated)
       or not plan.can_take(current, pocket.codes, depot)
+      or plan.transfers_in(current, pocket.codes, depot) > max_transfers
   }
 }
 
 // Every pocket that's still there is listed as left, and none of those can move.
-pub spec fn is_finished(rulings: [Ruling], after: Plan, neighbors: Neighbors) -> Bool {
+pub spec fn is_finished(
+  rulings: [Ruling],
+  after: Plan,
+  neighbors: Neighbors,
+  max_transfers: Size,
+) -> Bool {
   any isolated: Set<PostalCode> {
     (every name: PostalCode { isolated.has(name) == is_left(name, rulings) })
       and are_connected_but_for(isolated, after, neighbors)
       and every ruling in rulings {
-        ruling.verdict is :move_to(_) or is_stuck(ruling.pocket, after, neighbors, isolated)
+        ruling.verdict is :move_to(_)
+          or is_stuck(ruling.pocket, after, neighbors, isolated, max_transfers)
       }
   }
 }
@@ -214,11 +229,23 @@ spec fn is_left(name: PostalCode, rulings: [Ruling]) -> Bool {
 // Only a main territory may take a pocket, since another pocket would still be isolated. Of the
 // depots that can, it goes to the one that serves most of its customers today, then to the one that
 // it touches most, and then to the first by name.
-fn judge(pocket: Piece, current: Plan, neighbors: Neighbors, isolated: Set<PostalCode>) -> Verdict {
+fn judge(
+  pocket: Piece,
+  current: Plan,
+  neighbors: Neighbors,
+  isolated: Set<PostalCode>,
+  max_transfers: Size,
+) -> Verdict {
   proved require every name in pocket.codes { isolated.has(name) }
   claim if result is :move_to(taker) { touches_main(pocket, taker, current, neighbors, isolated) }
   claim if result is :move_to(taker) { plan.can_take(current, pocket.codes, taker) }
-  claim if result is :leave(_) { is_stuck(pocket, current, neighbors, isolated) }
+  claim if result is :move_to(taker) {
+    plan.transfers_in(current, pocket.codes, taker) <= max_transfers
+  }
+
+  claim if result is :leave(_) {
+    is_stuck(pocket, current, neighbors, isolated, max_transfers)
+  }
 
   var borders = Map<Depot, Int>()
   for at, code in pocket.codes {
@@ -247,10 +274,17 @@ fn judge(pocket: Piece, current: Plan, neighbors: Neighbors, isolated: Set<Posta
     }
   }
 
+  prove every depot: Depot {
+    if touches_main(pocket, depot, current, neighbors, isolated) { borders.has(depot) }
+  }
+
   if borders.is_empty() { return :leave(:no_neighbor) }
   allowed = borders.keys().filter(depot => current.may_hold(pocket.codes, depot))
   if allowed.is_empty() { return :leave(:one_depot) }
-  with_room = allowed.filter(depot => current.has_room(pocket.codes, depot))
+  within_limit =
+    allowed.filter(depot => current.transfer_count(pocket.codes, depot) <= max_transfers)
+  if within_limit.is_empty() { return :leave(:too_many) }
+  with_room = within_limit.filter(depot => current.has_room(pocket.codes, depot))
   best = with_room.min_by(depot => {
     served = pocket.codes.sum(code => awards.served_count(current.codes[code].customers, depot))
     (-served, -borders[depot], depots.sort_key(depot))
@@ -263,22 +297,25 @@ fn judge(pocket: Piece, current: Plan, neighbors: Neighbors, isolated: Set<Posta
 data Progress {
   pockets: ProofOnly<List<Piece>>,
   before: ProofOnly<Plan>,
+  max_transfers: Size,
   isolated: Set<PostalCode>,
   moves: List<Ruling> = [],
 }
 
-// Moves each pocket that a neighbor can take whole. Returns the moves in the order that they were
-// made, and then the pockets that are left.
-pub fn repair(edit current: Plan, neighbors: Neighbors) -> List<Ruling> {
+// Moves each pocket that a neighbor can take whole, with at most `max_transfers` of its customers
+// transferred. Returns the moves in the order that they were made, and then the pockets that are
+// left.
+pub fn repair(edit current: Plan, neighbors: Neighbors, max_transfers: Size) -> List<Ruling> {
   claim plan.is_safe_change(old current, current)
   claim account_for(result, old current, current, neighbors)
-  claim every ruling in result { is_sound(ruling, current, neighbors) }
-  claim is_finished(result, current, neighbors)
+  claim every ruling in result { is_sound(ruling, current, neighbors, max_transfers) }
+  claim is_finished(result, current, neighbors, max_transfers)
 
   pockets = find(current, neighbors)
   var progress = Progress {
     pockets: proof_only(pockets),
     before: proof_only(current),
+    max_transfers,
     isolated: Set.of(pockets.flat_map(pocket => pocket.codes)),
   }
 
@@ -306,7 +343,7 @@ pub fn repair(edit current: Plan, neighbors: Neighbors) -> List<Ruling> {
 
       if not progress.isolated.has(pocket.codes[0]) { continue }
       proof isolated_is_whole(progress, pocket, current, neighbors)
-      verdict = judge(pocket, current, neighbors, progress.isolated)
+      verdict = judge(pocket, current, neighbors, progress.isolated, max_transfers)
       match verdict {
         :leave(_) => left.push(Ruling { pocket, verdict })
         :move_to(taker) => progress.move(edit current, pocket, taker, neighbors)
@@ -326,6 +363,7 @@ fn Progress.move(edit self, edit current: Plan, pocket: Piece, taker: Depot, nei
   proved require @misses_no_pocket(current, neighbors)
   proved require touches_main(pocket, taker, current, neighbors, @isolated)
   proved require plan.can_take(current, pocket.codes, taker)  // So the transfer is never refused.
+  proved require plan.transfers_in(current, pocket.codes, taker) <= @max_transfers
   claim @pockets == old @pockets and identical(@before, old @before)
   claim @is_on_track(current, neighbors) and @moves.size > old @moves.size
   claim @misses_no_pocket(current, neighbors)

@@ -4,7 +4,11 @@ import ./samples { placed, unlimited }
 // Repairs a row of codes named 0, 1, 2 and so on. Each word is a code, with a letter for each
 // customer's depot, or * for a customer who's in both A's shape and B's. Returns each code's depot,
 // and the verdicts.
-fn repair_row(row: Str, limits: [(Str, Int)] = []) -> (Text, List<Verdict>) {
+fn repair_row(
+  row: Str,
+  limits: [(Str, Int)] = [],
+  max_transfers: Size = 10,
+) -> (Text, List<Verdict>) {
   var customers = List<Placed>(), neighbors = Neighbors(), offers = unlimited("ABC")
   words = row.words().list()
   for at, word in words {
@@ -17,7 +21,7 @@ fn repair_row(row: Str, limits: [(Str, Int)] = []) -> (Text, List<Verdict>) {
   for (depot, limit) in limits { offers[depot] = :at_most(limit) }
 
   var repaired = Plan(customers, neighbors.codes(), offers)
-  verdicts = repair(edit repaired, neighbors).map(ruling => ruling.verdict)
+  verdicts = repair(edit repaired, neighbors, max_transfers).map(ruling => ruling.verdict)
   (neighbors.codes().map(code => repaired.depot_of(code) else "-").join(""), verdicts)
 }
 
@@ -44,6 +48,17 @@ test "a pocket that touches no main territory stays" {
 test "the depot that serves more of the pocket takes it, unless it's full" {
   expect repair_row("AAAAA B AAC C").0 == "ABCC"
   expect repair_row("AAAAA B AAC C", [("C", 3)]).0 == "ABBC"
+}
+
+test "the limit on transfers is for the whole pocket, and counts those that the award moved" {
+  expect repair_row("AAAAAAAA BB AAB AAC", max_transfers: 5).0 == "ABBB"
+  expect repair_row("AAAAAAAA BB AAB AAC", max_transfers: 4) == ("ABAA", [Verdict.leave(:too_many)])
+}
+
+test "a depot with room can't take a pocket if only a full one is within the limit" {
+  expect repair_row("AAAAA B AAC C", [("C", 3)], max_transfers: 3).0 == "ABBC"
+  expect repair_row("AAAAA B AAC C", [("C", 3)], max_transfers: 2).1 == [Verdict.leave(:no_room)]
+  expect repair_row("AAAAA B AAC C", [("C", 3)], max_transfers: 1).1 == [Verdict.leave(:too_many)]
 }
 
 test "a move reconnects the pocket behind it, which then stays" {

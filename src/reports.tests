@@ -81,7 +81,7 @@ const kinds_of_row: [Str] = [
 test "the reports, the overview and the warnings match a model" {
   set_time_limit(120s)
   var company_counts = Map.of(kinds_of_row, kind => (copy kind, 0))
-  for seed in 0..1000 {
+  for seed in 0..1500 {
     files = check_against_model(random_company(seed))
     for kind in kinds_of_row {
       if files.any(file => file.text.contains(kind)) { company_counts.increment(kind) }
@@ -93,7 +93,7 @@ test "the reports, the overview and the warnings match a model" {
   expect company_counts[",pocket repair,"] >= 200
 }
 
-// This lets `stet test --for` go on past the first thousand.
+// This lets `stet test --for` go on past those companies.
 test "any other company matches the model" (seed: u32) {
   _ = check_against_model(random_company(seed))
 }

@@ -67,6 +67,7 @@ spec fn Progress.has_made(self, move: Ruling, current: Plan, neighbors: Neighbor
     and (every name in move.pocket.codes {
       current.depot_of(name) == taker and not @isolated.has(name)
     })
+    and plan.transfers_in(current, move.pocket.codes, taker) <= @max_transfers
     and (move.pocket.customer_count == 0 or plan.is_within_capacity(current, taker))
     and touches_main(move.pocket, taker, current, neighbors, @isolated)
 }
@@ -127,12 +128,14 @@ proof fn move_stays_on_track(
     and was.is_isolated(pocket)
   require touches_main(pocket, taker, earlier, neighbors, was.isolated)
   require plan.is_safe_change(earlier, current)
+  require plan.transfers_in(earlier, pocket.codes, taker) <= was.max_transfers
   require plan.customers_in(earlier, pocket.codes) == 0 or plan.is_within_capacity(current, taker)
   require every name: PostalCode {
     current.depot_of(name) == if pocket.codes.has(name) { taker } else { earlier.depot_of(name) }
   }
 
   require now.pockets == was.pockets and identical(now.before, was.before)
+  require now.max_transfers == was.max_transfers
   require now.moves == was.moves + [Ruling { pocket, verdict: :move_to(taker) }]
   require is_joined(pocket, taker, current, neighbors, was.isolated, now.isolated)
   claim now.is_on_track(current, neighbors)
@@ -154,7 +157,9 @@ proof fn last_pass_accounts_for_all(
   require progress.is_on_track(current, neighbors)
   require progress.still_leaves(left) and are_rulings_on(left, progress.pockets)
   claim account_for(progress.moves + left, progress.before, current, neighbors)
-  claim every ruling in progress.moves + left { is_sound(ruling, current, neighbors) }
+  claim every ruling in progress.moves + left {
+    is_sound(ruling, current, neighbors, progress.max_transfers)
+  }
 
   rulings_are_about_pockets(progress.moves + left, progress.pockets, progress.before, neighbors)
 }
@@ -195,7 +200,9 @@ spec fn Progress.has_tried(
   current: Plan,
   neighbors: Neighbors,
 ) -> Bool {
-  (every ruling in left { is_stuck(ruling.pocket, current, neighbors, @isolated) })
+  (every ruling in left {
+    is_stuck(ruling.pocket, current, neighbors, @isolated, @max_transfers)
+  })
     and every pocket in tried {
       not @is_isolated(pocket) or any ruling in left { ruling.pocket == pocket }
     }
@@ -320,7 +327,7 @@ proof fn last_pass_finishes(
   require progress.is_on_track(current, neighbors) and progress.misses_no_pocket(current, neighbors)
   require progress.still_leaves(left) and are_rulings_on(left, progress.pockets)
   require progress.has_tried(progress.pockets, left, current, neighbors)
-  claim is_finished(progress.moves + left, current, neighbors)
+  claim is_finished(progress.moves + left, current, neighbors, progress.max_transfers)
 
   prove every pocket in progress.pockets {
     every name in pocket.codes { progress.isolated.has(name) == progress.is_isolated(pocket) }
