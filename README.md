@@ -28,6 +28,7 @@ will have no depot, and those under contract are exceptions.
    group is a pocket. A pocket moves whole to a depot whose main territory it touches and that has
    room, unless that would take away a code whose customers all belong to one depot, or leave more
    than 10 of the pocket's customers `transferred`: served today, but not by that depot.
+   `--max-transfers N` sets another limit, a whole number from 0 up.
 
 Capacity and the limit on transfers only apply to the third step. A depot that the counts overload
 gets a warning. NOTES.md has the finer rules and the open questions.

@@ -20,9 +20,25 @@ data Options {
   customers: cli.File,  // CSV: customer, trade, postal_code, latitude, longitude, contract
   neighbors: cli.File,  // CSV: postal_code, neighbor
   out: cli.File,        // the folder for the tables and lists
+
+  // the most customers that moving one pocket may transfer
+  max_transfers: Limit = Limit { count: 10 },
 }
 
-Options is cli.Cli { out as "--out FOLDER" }
+Options is cli.Cli { out as "--out FOLDER", max_transfers as "--max-transfers N" }
+
+// Any whole number from 0 up. No list is longer than the largest Size, so a larger limit is the
+// same.
+data Limit { count: Size }
+
+Limit is Shown {
+  fn text(self) -> Text { "{@count}" }
+}
+
+Limit is FromText {
+  misfit = "must be a whole number from 0 up"
+  fn read(text: Str) -> Limit? { Limit { count: try text.bytes.parse_size_clamped() } }
+}
 
 // Nothing else is written or removed.
 claim never uses files except [files.read, output.save]
@@ -56,7 +72,7 @@ fn read_inputs(options: Options) -> Inputs {
     customers: read_input(options.customers, text => customers.read(text)),
     neighbors: read_input(options.neighbors, text => postal_codes.read_neighbors(text)),
     depots: known,
-    max_transfers: 10,
+    max_transfers: options.max_transfers.count,
   }
 }
 

@@ -320,6 +320,55 @@ test "a move may transfer ten, besides those who are in an overlap or outside" w
   })
 }
 
+test "--max-transfers raises the limit, as far as anyone likes" with scenarios {
+  with_tool(() => {
+    write_town([("03", 1, "yes", 11), ("03", 15, "no", 1)])
+    ran = run_command("{command} --max-transfers {each("11", "99999999999999999999")}")
+    expect ran.exit_code == 0
+    expect report_lines("plumbing.csv")[1..] == ["01,A", "02,B", "03,B"]
+    expect figures_in(ran.stdout) == [
+      "codes assigned 3 0 0",
+      "pockets repaired 1 0 0",
+      "customers kept 18 0 0",
+      "customers transferred 11 0 0",
+    ]
+  })
+}
+
+test "with --max-transfers 0, a pocket moves only if that transfers nobody" with scenarios {
+  with_tool(() => {
+    rows = plumbing_rows([
+      ("01", 1, "no", 4),
+      ("02", 15, "no", 2),
+      ("03", 9, "no", 2),
+      ("04", 1, "yes", 1),
+      ("04", 15, "no", 1),
+    ])
+    write_plumbers(rows, "01,02\n02,03\n02,04\n")
+    ran = run_command("{command} --max-transfers 0")
+    expect ran.exit_code == 0
+    expect report_lines("pockets.csv")[1..]
+      == ["plumbing,03,2,A,B,", "plumbing,04,2,A,,it would transfer too many customers"]
+    expect figures_in(ran.stdout) == [
+      "codes assigned 4 0 0",
+      "pockets repaired 1 0 0",
+      "pockets left 1 0 0",
+      "customers kept 7 0 0",
+      "customers settled 2 0 0",
+      "customers transferred 1 0 0",
+    ]
+  })
+}
+
+test "a limit that isn't a whole number from 0 up exits with 2, and writes nothing" with scenarios {
+  with_tool(() => {
+    write_town([("03", 1, "yes", 11), ("03", 15, "no", 1)])
+    ran = run_command("{command} --max-transfers{each(" ten", " -1", " 1.5", " 1e3", "=", "")}")
+    expect ran.exit_code == 2 and ran.stdout == "" and ran.stderr.contains("max-transfers")
+    expect read_reports().all(report => report is none)
+  })
+}
+
 test "every code is listed with its counts and the basis of its award" with scenarios {
   with_tool(() => {
     add_pocket()
