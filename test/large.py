@@ -2,6 +2,7 @@
 """Converts a nationwide company with the built program, $PROGRAM, and checks that its reports agree.
 
 There are 40,000 postal codes, and 100 depots with a wobbly shape of 1,000 corners for each trade.
+One customer in twenty has a mistyped code.
 The first argument, if any, is the number of customer rows.
 """
 import collections, csv, json, math, os, random, subprocess, sys, time
@@ -40,7 +41,8 @@ def shape(number, trade):
 
 def customer(number):
     x, y = random.uniform(0, 19.999), random.uniform(0, 19.999)
-    return [f"c{number}", random.choice(TRADES), code_at(int(x * 10), int(y * 10)),
+    code = code_at(int(x * 10), int(y * 10))
+    return [f"c{number}", random.choice(TRADES), code if number % 20 else f"{code}-1234",
             f"{y:.6f}", f"{x:.6f}", random.choice(["yes", "no"])]
 
 
@@ -57,16 +59,21 @@ write_csv("neighbors.csv", "postal_code neighbor", [
     if x + dx < SIDE and y + dy < SIDE])
 
 started = time.monotonic()
-subprocess.run([os.environ["PROGRAM"], "--shapes", "shapes.geojson", "--depots", "depots.csv",
-                "--customers", "customers.csv", "--neighbors", "neighbors.csv", "--out", "out"],
-               check=True)
+ran = subprocess.run([os.environ["PROGRAM"], "--shapes", "shapes.geojson", "--depots", "depots.csv",
+                      "--customers", "customers.csv", "--neighbors", "neighbors.csv", "--out", "out"],
+                     stderr=subprocess.PIPE, text=True)
+assert ran.returncode == 0, ran.stderr
 print(f"{ROW_COUNT} rows took {time.monotonic() - started:.1f} s")
+
+real_codes = {code_at(x, y) for x in range(SIDE) for y in range(SIDE)}
+mistyped = {code for _, _, code, *_ in customers} - real_codes
+assert ran.stderr.count("isn't in the list of neighbors") == len(mistyped)
 
 depot_of = {}
 for trade in TRADES:
     for row in read_report(trade):
         assert (trade, row["postal_code"]) not in depot_of, row
-        assert (row["depot"], trade) in offered, row
+        assert (row["depot"], trade) in offered and row["postal_code"] in real_codes, row
         depot_of[trade, row["postal_code"]] = row["depot"]
 
 uncovered = {name for name, trade, code, _, _, contract in customers
