@@ -1,27 +1,5 @@
 # Notes
 
-## Open questions about the spec
-- **Who serves a customer where shapes overlap?** Nothing in the input says, so every depot whose
-  shape covers the customer counts as serving them, and the customer counts once for each.
-- **What if a code's customers all belong to a depot that doesn't offer the trade?** Two of the
-  spec's rules then disagree. Offering the trade wins, and the customers are lost or transferred.
-- **Do customers outside every shape stop a code from "all belonging to one depot"?** They don't.
-  They belong to nobody, so the code stays with the depot that serves all the others.
-- **Does capacity limit the awards, or just the repairs?** Just the repairs, as the spec words it.
-  A depot that the counts put over its capacity is reported, and keeps its codes.
-- **What about a code with no customers in a trade?** There's nothing to count, and no outline of
-  the code. It's placed by its customers in other trades. With none of those either, it gets no
-  depot, even in the middle of a territory, and someone has to assign it by hand.
-- **Should someone who uses both of those other trades count once?** They count twice, once for each
-  row, so they outvote a neighbor who uses one. Counting once needs an id to mean one address.
-- **May a pocket be split?** No. It moves whole to one depot, or stays whole.
-- **May two full depots swap pockets?** No. Each move has to fit by itself, so both pockets stay.
-- **Will anyone work in the `--out` folder?** It's assumed not. A run replaces reports that were
-  edited by hand below their headers, and loses a file that arrives in the moment while it saves.
-  The alternative is to refuse any folder that isn't empty.
-- **Will the lists be opened in Excel?** It shows `02134` as `2134`, and rounds a long numeric id.
-  Writing `'02134` would stop that, but the `'` would show, and get in the way of other programs.
-
 ## Rules that must always hold
 1. A postal code has at most one depot for each trade.
 2. A depot never gets a code for a trade that it doesn't offer.
@@ -35,6 +13,17 @@
 9. No pocket that moves has more transferred customers than the limit.
 
 ## Other rules
+- Where shapes overlap, every depot whose shape covers a customer serves them, and the customer
+  counts once for each.
+- If a code's customers all belong to a depot that doesn't offer the trade, rule 2 outranks rule 3,
+  and they're lost or transferred.
+- Customers outside every shape belong to nobody, so a code stays with the depot that serves all of
+  its other customers.
+- A code with no customers in a trade is placed by its customers in other trades. With none of those
+  either, it gets no depot, even in the middle of a territory, and has to be assigned by hand.
+- Someone who uses both of those other trades counts twice, once for each row.
+- Capacity limits just the repairs. A depot that the counts put over its capacity is reported, and
+  keeps its codes.
 - A customer on a shape's edge is inside it. Locations are rounded to seven decimal places.
 - Ground that a hand-drawn line loops around twice is inside the shape. A line that isn't closed is
   closed for it. A shape that crosses longitude 180 has to be cut there, as GeoJSON asks.
@@ -57,14 +46,21 @@
   the one whose first code sorts last.
 - Pockets are tried smallest first, and again until none can move. A pocket goes to the neighbor
   that serves most of its customers, then to the one it touches most, then to the first by name.
+- A pocket is never split. It moves whole to one depot, or stays whole.
+- Each move has to fit by itself, so two full depots don't swap pockets.
 - A code whose customers are all in two depots' shapes may move between those two in a repair.
 - The limit on transfers counts all of a pocket's customers who are served today but not by the
   taker, even those whom the award had already transferred.
+- `--max-transfers` takes digits alone, with no sign, and any number of them.
 - A pocket stays because "it would transfer too many customers" if some neighbor may hold its codes,
   and every such neighbor is past the limit. If one is within it but is full, the reason is room.
 - A pocket with no customers may go to a depot that's full.
 - The lists have a byte-order mark, and a `'` before any cell that a spreadsheet would run as a
   formula. The three assignment tables have neither.
+- Codes and ids get no `'` to keep them as text, so Excel shows `02134` as `2134`, and rounds a long
+  numeric id.
+- `--out` isn't a folder to work in. A run replaces reports that were edited by hand below their
+  headers, and loses a file that arrives in the moment while it saves.
 - `--out` can't be a link, `.` or another user's folder. New reports don't keep the old files'
   permissions, so to keep them private, restrict the folder.
 - A quoted cell may span lines, so two stray quotes in a column of notes can hide the rows between.

@@ -31,7 +31,7 @@ will have no depot, and those under contract are exceptions.
    `--max-transfers N` sets another limit, a whole number from 0 up.
 
 Capacity and the limit on transfers only apply to the third step. A depot that the counts overload
-gets a warning. NOTES.md has the finer rules and the open questions.
+gets a warning. NOTES.md has the finer rules.
 
 ## What it writes
 It prints an overview, and replaces the `--out` folder in one step. It refuses a folder that holds
