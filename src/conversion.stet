@@ -1,6 +1,4 @@
 // Takes one trade from its drawing to its plan.
-part proofs/conversion
-
 import ./awards
 import ./changes
 import ./customers { Customer }
@@ -147,9 +145,20 @@ pub proof fn limits_transfers(inputs: Inputs, trade: Trade, ruling: Ruling) {
     <= inputs.max_transfers
 
   if ruling.verdict is :move_to(taker) {
-    prove every name in ruling.pocket.codes { converted.plan.depot_of(name) == taker }
     transfers_add_up(converted.customers, converted.plan, ruling.pocket.codes, taker)
   }
+}
+
+// Counting a pocket's transfers code by code misses none of them.
+proof fn transfers_add_up(all: [Placed], after: Plan, names: [PostalCode], taker: Depot) {
+  require every name in names { after.depot_of(name) == taker }
+  require every name, code in after.codes {
+    code.customers == all.filter(each => each.customer.code == name)
+  }
+
+  claim transferred_in(names, all, after) <= plan.transfers_in(after, names, taker)
+
+  if names.size > 0 { transfers_add_up(all, after, names[..names.size - 1], taker) }
 }
 
 // Every customer in the code, whatever their trade, placed by this trade's shapes.

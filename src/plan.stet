@@ -41,8 +41,6 @@ pub fn Plan.new(customers: [Placed], known: [PostalCode], take offers: Offers) -
   groups = group_by_code(customers, known)
   var codes = Map<PostalCode, Code>()
   for name, group in groups {
-    invariant every done, _ in groups { _rest.has(done) or codes.has(done) }
-
     // Each code that's done has gone by its counts.
     invariant every _, code in codes { awards.is_award(code.customers, offers, code.depot) }
 

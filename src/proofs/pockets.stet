@@ -145,6 +145,13 @@ proof fn move_stays_on_track(
   prove plan.is_safe_change(now.before, current)
   prove plan.customers_in(earlier, pocket.codes) == pocket.customer_count
   prove now.has_made(Ruling { pocket, verdict: :move_to(taker) }, current, neighbors)
+
+  // Only isolated codes have changed, so each earlier move still touches its main territory.
+  prove every name: PostalCode {
+    was.isolated.has(name)
+      or (not now.isolated.has(name) and current.depot_of(name) == earlier.depot_of(name))
+  }
+
   prove every move in was.moves { now.has_made(move, current, neighbors) }
 }
 
