@@ -84,6 +84,7 @@ The proofs start after the files are read and stop before the rows are written, 
 of a run that panics or never ends. These are only tested:
 - **Reading the four files,** and so each depot's offers, the shapes' corners, which codes are real,
   which touch and which spellings are one code, on examples and on disguised and damaged input.
+- **Reading `--max-transfers`,** and its default of 10.
 - **Which neighbor gets a pocket** if several could, the order in which pockets are tried, and the
   reason that's given for one that stays.
 - **The alphabetical order** that breaks a tie, since the claims take it from the code.
