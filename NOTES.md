@@ -11,6 +11,10 @@
    save began and lacks a report's name or its header.
 8. Every code in an assignment table is real, which means that it's in the list of neighbors.
 9. No pocket that moves has more transferred customers than the limit.
+10. Filling gives a depot only to a code that had none, in a gap of at most N codes, and only a
+    depot that holds a code touching it.
+11. Filling never takes a depot over its capacity, or further over it.
+12. With `--fill-gaps`, every real code has a depot in each trade, or a reason in gaps.csv.
 
 ## Other rules
 - Where shapes overlap, every depot whose shape covers a customer serves them, and the customer
@@ -20,10 +24,10 @@
 - Customers outside every shape belong to nobody, so a code stays with the depot that serves all of
   its other customers.
 - A code with no customers in a trade is placed by its customers in other trades. With none of those
-  either, it gets no depot, even in the middle of a territory, and has to be assigned by hand.
+  either, it gets no depot, even in the middle of a territory, unless `--fill-gaps` fills it.
 - Someone who uses both of those other trades counts twice, once for each row.
-- Capacity limits just the repairs. A depot that the counts put over its capacity is reported, and
-  keeps its codes.
+- Capacity limits just the filling and the repairs. A depot that the counts put over its capacity is
+  reported, and keeps its codes.
 - A customer on a shape's edge is inside it. Locations are rounded to seven decimal places.
 - Ground that a hand-drawn line loops around twice is inside the shape. A line that isn't closed is
   closed for it. A shape that crosses longitude 180 has to be cut there, as GeoJSON asks.
@@ -42,6 +46,19 @@
 - `contract` may also be y, n, true, false, 1 or 0. A blank one, or a blank coordinate, is refused.
 - A customer or a depot that's listed twice for one trade is refused.
 - A depot's load is every customer in its codes, including those who were outside every shape.
+- Gaps fill in rounds, until one fills nothing. A round tries each empty code that touched a depot's
+  code when it began: those with more contract customers in the trade first, across all gaps, and
+  then in the order of the assignment tables.
+- Of the depots with room, a gap's code goes to the one with the most codes touching it when the
+  round began, and then to the first by name. Room counts every code filled so far, even in that
+  round. If no depot has room, the code waits for the next round.
+- Filling isn't tried again after the repairs, so a code that's left for lack of room stays empty
+  even if a repair then frees some.
+- A filled code is like any other in the repairs. It counts toward which piece is the main
+  territory, and its transferred customers count toward the limit if its pocket is to move.
+- In codes.csv a filled code's basis is `filled from neighbors`, or `pocket repair` if it then moved.
+- A code that's left in a gap has the first reason that applies when filling ends: "its gap is too
+  large", "it touches no depot's codes", "no neighboring depot has room".
 - Between pieces with as many customers, the main territory is the one with more codes, and then
   the one whose first code sorts last.
 - Pockets are tried smallest first, and again until none can move. A pocket goes to the neighbor
@@ -51,16 +68,17 @@
 - A code whose customers are all in two depots' shapes may move between those two in a repair.
 - The limit on transfers counts all of a pocket's customers who are served today but not by the
   taker, even those whom the award had already transferred.
-- `--max-transfers` takes digits alone, with no sign, and any number of them.
+- `--max-transfers` and `--fill-gaps` take digits alone, with no sign, and any number of them.
 - A pocket stays because "it would transfer too many customers" if some neighbor may hold its codes,
   and every such neighbor is past the limit. If one is within it but is full, the reason is room.
-- A pocket with no customers may go to a depot that's full.
+- A pocket or a gap's code with no customers may go to a depot that's full.
 - The lists have a byte-order mark, and a `'` before any cell that a spreadsheet would run as a
   formula. The three assignment tables have neither.
 - Codes and ids get no `'` to keep them as text, so Excel shows `02134` as `2134`, and rounds a long
   numeric id.
 - `--out` isn't a folder to work in. A run replaces reports that were edited by hand below their
   headers, and loses a file that arrives in the moment while it saves.
+- A run without `--fill-gaps` removes an earlier run's gaps.csv, which it knows by its header.
 - `--out` can't be a link, `.` or another user's folder. New reports don't keep the old files'
   permissions, so to keep them private, restrict the folder.
 - A quoted cell may span lines, so two stray quotes in a column of notes can hide the rows between.
