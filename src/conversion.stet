@@ -4,6 +4,7 @@ import ./changes
 import ./customers { Customer }
 import ./depots { Depot, Depots }
 import ./drawing { Drawing, Placed }
+import ./gaps { Gaps }
 import ./plan { Plan }
 import ./pockets { Ruling }
 import ./postal_codes { Neighbors, PostalCode }
@@ -14,20 +15,27 @@ pub data Inputs {
   drawing: Drawing,
   customers: List<Customer>,
   neighbors: Neighbors,
-  max_transfers: Size,  // How many customers moving one pocket may leave transferred.
+  max_transfers: Size,         // How many customers moving one pocket may leave transferred.
+  max_gap_size: Size? = none,  // The largest gap to fill. If it's none, gaps aren't looked for.
 }
 
 pub data Conversion {
   trade: Trade,
   drawn: Set<Depot>,  // The depots that have a shape for the trade.
   customers: List<Placed>,
-  awarded: ProofOnly<Plan>,  // The plan before any pocket was repaired.
+  awarded: ProofOnly<Plan>,  // The plan before any gap was filled.
+  filled: ProofOnly<Plan>,   // The plan before any pocket was repaired.
   plan: Plan,
+  gaps: Gaps?,  // It's none if gaps weren't looked for.
   rulings: List<Ruling>,
 }
 
 pub fn Conversion.moves(self) -> List<Ruling> {
   @rulings.filter(ruling => ruling.verdict is :move_to(_))
+}
+
+pub fn Conversion.was_filled(self, name: PostalCode) -> Bool {
+  @gaps is some(found) and found.get(name) is some(code) and code.left_because is none
 }
 
 pub fn convert(inputs: Inputs, trade: Trade) -> Conversion {
@@ -52,9 +60,12 @@ pub fn convert(inputs: Inputs, trade: Trade) -> Conversion {
     awards.is_award(voters_of(name, code, inputs, trade), result.plan.offers, code.depot)
   }
 
+  // Unless gaps are filled, the repairs start from those awards.
+  claim if inputs.max_gap_size is none { identical(result.filled, result.awarded) }
+
   // After that only the listed pockets move, each to a depot that it touches, that has room
   // and that's within the limit on transfers.
-  claim pockets.account_for(result.rulings, result.awarded, result.plan, inputs.neighbors)
+  claim pockets.account_for(result.rulings, result.filled, result.plan, inputs.neighbors)
   claim every ruling in result.rulings {
     pockets.is_sound(ruling, result.plan, inputs.neighbors, inputs.max_transfers)
   }
@@ -70,9 +81,12 @@ pub fn convert(inputs: Inputs, trade: Trade) -> Conversion {
   var draft = Plan(placed, inputs.neighbors.codes(), inputs.depots.offers(trade))
   award_empty_codes(edit draft, inputs, trade)
   awarded: ProofOnly<Plan> = proof_only(draft)
+  var found: Gaps? = none
+  if inputs.max_gap_size is some(limit) { found = gaps.fill(edit draft, inputs.neighbors, limit) }
+  filled: ProofOnly<Plan> = proof_only(draft)
   rulings = pockets.repair(edit draft, inputs.neighbors, inputs.max_transfers)
   drawn = inputs.drawing.depots_in(trade)
-  Conversion { trade, drawn, customers: placed, awarded, plan: draft, rulings }
+  Conversion { trade, drawn, customers: placed, awarded, filled, plan: draft, gaps: found, rulings }
 }
 
 spec fn voters_of(name: PostalCode, code: plan.Code, inputs: Inputs, trade: Trade) -> [Placed] {

@@ -23,9 +23,14 @@ data Options {
 
   // the most customers that moving one pocket may transfer
   max_transfers: Limit = Limit { count: 10 },
+
+  // fill each gap of at most N codes from its neighbors, and list all gaps in gaps.csv
+  fill_gaps: Limit?,
 }
 
-Options is cli.Cli { out as "--out FOLDER", max_transfers as "--max-transfers N" }
+Options is cli.Cli {
+  out as "--out FOLDER", max_transfers as "--max-transfers N", fill_gaps as "--fill-gaps N"
+}
 
 // Any whole number from 0 up. No list is longer than the largest Size, so a larger limit is the
 // same.
@@ -73,6 +78,7 @@ fn read_inputs(options: Options) -> Inputs {
     neighbors: read_input(options.neighbors, text => postal_codes.read_neighbors(text)),
     depots: known,
     max_transfers: options.max_transfers.count,
+    max_gap_size: options.fill_gaps?.count,
   }
 }
 

@@ -111,6 +111,8 @@ fn code_list(conversions: [Conversion]) -> Text {
             code.depot else "",
             if moved.has(name) {
               "pocket repair"
+            } else if converted.was_filled(name) {
+              "filled from neighbors"
             } else {
               award_basis(code, converted.plan.offers)
             },

@@ -44,9 +44,14 @@ pub fn overview(conversions: [Conversion]) -> Text {
       conversions,
       each => "{each.plan.codes.count((_, code) => code.depot is not none)}",
     ),
-    row("pockets repaired", conversions, each => "{each.moves().size}"),
-    row("pockets left", conversions, each => "{each.rulings.size - each.moves().size}"),
   ]
+  if conversions.any(each => each.gaps is not none) {
+    rows.push(row("codes filled", conversions, each => "{count_filled(each)}"))
+    rows.push(row("codes left empty", conversions, each => "{count_empty(each)}"))
+  }
+
+  rows.push(row("pockets repaired", conversions, each => "{each.moves().size}"))
+  rows.push(row("pockets left", conversions, each => "{each.rulings.size - each.moves().size}"))
   for outcome in Outcome.all {
     rows.push(row("customers {outcome}", conversions, each => "{count_outcome(each, outcome)}"))
   }
@@ -65,6 +70,14 @@ fn row(label: Str, conversions: [Conversion], cell: fn(Conversion) -> Text) -> L
   var cells: List<Text> = [label]
   cells.append(conversions.map(cell))
   cells
+}
+
+fn count_filled(converted: Conversion) -> Int {
+  converted.plan.codes.count((name, _) => converted.was_filled(name))
+}
+
+fn count_empty(converted: Conversion) -> Int {
+  converted.plan.codes.count((_, code) => code.depot is none)
 }
 
 fn count_outcome(converted: Conversion, outcome: Outcome) -> Size {
