@@ -380,6 +380,11 @@ fn square(depot: Str, west: Int, trade: Str = "plumbing") -> Text {
   feature(depot, trade, "[{box(west, 0, west + 2, 2)}]")
 }
 
+// One trade's rows of gaps.csv, without their first cell.
+fn gap_rows(trade: Str) -> List<Text> {
+  report_lines("gaps.csv").filter_map(line => copy try line.strip_prefix("{trade},"))
+}
+
 // A row of seven codes, where the hole at 02 makes a pocket of A's 03.
 fn write_false_pocket() {
   write_gap_map(
@@ -415,6 +420,14 @@ test "--fill-gaps mends a false pocket, and leaves a large gap whole" with scena
       """
     expect run_command("{command} --fill-gaps 2") == CommandResult { stdout }
     expect report_lines("plumbing.csv")[1..] == ["01,A", "02,A", "03,A", "04,B"]
+    expect report_lines("gaps.csv")[..6] == [
+      "trade,postal_code,gap_size,customers,depot,left_because",
+      "plumbing,02,1,0,A,",
+      "plumbing,05,3,0,,its gap is too large",
+      "plumbing,06,3,0,,its gap is too large",
+      "plumbing,07,3,1,,its gap is too large",
+      "heating,01,7,0,,its gap is too large",
+    ]
     expect report_lines("codes.csv").has("plumbing,02,A,filled from neighbors,0,")
     expect report_lines("codes.csv").has("plumbing,07,,outside every shape,1,")
     expect report_lines("exceptions.csv")[1..] == ["plumbing,c10,07,,is outside every shape"]
@@ -427,6 +440,7 @@ test "without --fill-gaps, the gaps stay" with scenarios {
     ran = run_command(command)
     expect ran.exit_code == 0
     expect report_lines("plumbing.csv")[1..] == ["01,A", "03,B", "04,B"]
+    expect read_file("out/gaps.csv") is none
     expect figures_in(ran.stdout) == [
       "codes assigned 3 0 0",
       "pockets repaired 1 0 0",
@@ -435,6 +449,27 @@ test "without --fill-gaps, the gaps stay" with scenarios {
       "customers outside 1 0 0",
       "contract exceptions 1 0 0",
     ]
+  })
+}
+
+test "with --fill-gaps 0, the gaps are only listed" with scenarios {
+  with_tool(() => {
+    write_false_pocket()
+    expect run_command(command).exit_code == 0
+    unfilled = read_reports()
+    ran = run_command("{command} --fill-gaps 0")
+    expect ran.exit_code == 0 and read_reports() == unfilled
+    expect figures_in(ran.stdout)[..2] == ["codes assigned 3 0 0", "codes left empty 4 7 7"]
+    expect gap_rows("plumbing")[0] == "02,1,0,,its gap is too large"
+  })
+}
+
+test "gaps.csv is made safe for a spreadsheet" with scenarios {
+  with_tool(() => {
+    write_gap_map([("01", 1, "no", 1)], "01,=2")
+    expect run_command("{command} --fill-gaps 1").exit_code == 0
+    text = read_file("out/gaps.csv") else panic("gaps.csv wasn't written")
+    expect text.starts_with("\u{feff}trade,") and text.contains("'=2")
   })
 }
 
@@ -470,6 +505,12 @@ test "a depot's last room goes to the code with a contract" with scenarios {
     ran = run_command("{command} --fill-gaps 2")
     expect ran.exit_code == 0
     expect report_lines("plumbing.csv")[1..] == ["01,A", "03,A", "04,A"]
+    expect gap_rows("plumbing") == [
+      "02,2,2,,no neighboring depot has room",
+      "03,1,2,A,",
+      "04,1,0,A,",
+      "05,2,0,,it touches no depot's codes",
+    ]
     expect figures_in(ran.stdout) == [
       "codes assigned 3 0 0",
       "codes filled 2 0 0",
@@ -519,6 +560,7 @@ test "filled codes move with their pocket" with scenarios {
     ran = run_command("{command} --fill-gaps 1")
     expect ran.exit_code == 0
     expect report_lines("pockets.csv")[1..] == ["plumbing,03 | 04 | 05,3,A,B,"]
+    expect gap_rows("plumbing") == ["03,1,0,B,", "05,1,0,B,"]
     expect report_lines("codes.csv").has("plumbing,03,B,pocket repair,0,")
     expect report_lines("codes.csv").has("plumbing,05,B,pocket repair,0,")
     expect figures_in(ran.stdout) == [
@@ -547,6 +589,11 @@ test "each trade is filled by itself, and only its real codes" with scenarios {
     expect ran.exit_code == 0
     expect report_lines("plumbing.csv")[1..] == ["01,A", "02,A", "03,A"]
     expect report_lines("heating.csv")[1..] == ["01,B", "02,B", "03,B"]
+    alone = "it touches no depot's codes"
+    expect gap_rows("plumbing") == ["02,2,0,A,", "03,2,0,A,", "09,1,1,,{alone}"]
+    expect gap_rows("heating") == ["01,2,0,B,", "02,2,0,B,", "09,1,0,,{alone}"]
+    expect gap_rows("electrical")
+      == ["01,3,0,,{alone}", "02,3,0,,{alone}", "03,3,0,,{alone}", "09,1,0,,{alone}"]
     expect report_lines("exceptions.csv")[1..] == [
       "plumbing,c3,09,,is outside every shape",
       "plumbing,c4,77,A,postal code isn't in the list of neighbors",

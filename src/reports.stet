@@ -18,7 +18,13 @@ pub fn every_report(conversions: [Conversion]) -> List<Report> {
   files.push(Report { name: "pockets.csv", text: pocket_list(conversions) })
   files.push(Report { name: "codes.csv", text: code_list(conversions) })
   files.push(Report { name: "loads.csv", text: load_list(conversions) })
+  if conversions.any(each => each.gaps is not none) { files.push(gap_report(conversions)) }
   files
+}
+
+// Only a run with --fill-gaps writes this one.
+pub fn gap_report(conversions: [Conversion]) -> Report {
+  Report { name: "gaps.csv", text: gap_list(conversions) }
 }
 
 // The new software imports this, so it has just the codes that have a depot, spelled exactly.
@@ -90,6 +96,26 @@ fn pocket_list(conversions: [Conversion]) -> Text {
           ruling.pocket.depot,
           if ruling.verdict is :move_to(taker) { taker } else { "" },
           if ruling.verdict is :leave(obstacle) { obstacle.text } else { "" },
+        ])
+      }
+    }
+  })
+}
+
+fn gap_list(conversions: [Conversion]) -> Text {
+  header: List<Text> = ["trade", "postal_code", "gap_size", "customers", "depot", "left_because"]
+  spreadsheet(header, (edit out) => {
+    for converted in conversions {
+      gaps = converted.gaps else continue
+      for name in gaps.keys().sorted() {
+        code = converted.plan.codes[name]
+        out.write_row([
+          converted.trade.name,
+          name,
+          "{gaps[name].gap_size}",
+          "{code.customers.size}",
+          code.depot else "",
+          if gaps[name].left_because is some(obstacle) { obstacle.text } else { "" },
         ])
       }
     }
