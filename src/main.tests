@@ -749,6 +749,30 @@ test "someone's own file isn't overwritten just because it's named like a report
   })
 }
 
+test "a later run replaces gaps.csv, or removes it if it has no --fill-gaps" with scenarios {
+  with_tool(() => {
+    expect run_command(command).exit_code == 0
+    unfilled = read_reports()
+    expect run_command("{command} --fill-gaps 0").exit_code == 0
+    expect run_command("{command} --fill-gaps 1").exit_code == 0
+    expect gap_rows("plumbing") == ["03,1,1,,no neighboring depot has room"]
+    expect run_command(command).exit_code == 0
+    expect read_file("out/gaps.csv") is none and read_reports() == unfilled
+  })
+}
+
+test "someone's own gaps.csv is left alone, with or without --fill-gaps" with scenarios {
+  with_tool(() => {
+    expect run_command(command).exit_code == 0
+    mine = each("", "postal_code,depot\r\n03,East\r\n")
+    write_file("out/gaps.csv", mine)
+    message = "postalize: out holds gaps.csv, so give --out a folder of its own\n"
+    expect run_command("{command}{each("", " --fill-gaps 1")}")
+      == CommandResult { exit_code: 2, stderr: message }
+    expect read_file("out/gaps.csv") == mine
+  })
+}
+
 const report_names: [Str] = [
   "plumbing", "heating", "electrical", "changes", "exceptions", "pockets", "codes", "loads",
 ]
@@ -807,6 +831,22 @@ test "whatever fails, the reports are all old or all new" with scenarios {
     if each(true, false) { expect run_command(command).exit_code == 0 }
     write_file("depots", "depot,trade,capacity\nEast,plumbing,\nEast,heating,\nWest,,\n")
     check_all_or_nothing(command)
+  })
+}
+
+test "whatever fails, gaps.csv stays with its own run's reports" with scenarios {
+  set_time_limit(120s)
+  with_tool(() => {
+    write_false_pocket()
+    expect run_command("{command} --fill-gaps 2").exit_code == 0
+    check_all_or_nothing(command)
+  })
+}
+
+test "a run with --fill-gaps and one without don't mix their reports" with scenarios {
+  with_tool(() => {
+    write_false_pocket()
+    check_concurrent(command, "{command} --fill-gaps 2", busy: ["it's busy"])
   })
 }
 

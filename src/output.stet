@@ -8,8 +8,14 @@ import ./reports { Report }
 // Returns the name of something in the folder that isn't a report, and that `save` would destroy.
 pub fn find_stranger(folder: Path, files: [Report]) -> Text? {
   entries = io.list(folder) catch io.Error { reason: :missing, .. } { return none }
+  gaps = reports.gap_report([])  // An earlier run may have written it, even if this one won't.
   for entry in entries {
-    report = files.first_where(file => file.name == entry.name) else return entry.name
+    report = if entry.name == gaps.name {
+      gaps
+    } else {
+      files.first_where(file => file.name == entry.name) else return entry.name
+    }
+
     if entry.stat.kind is not :file or not may_replace(folder, report) { return entry.name }
   }
 
