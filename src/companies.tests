@@ -24,6 +24,7 @@ pub data Company {
   homes: List<Home>,
   borders: List<(Int, Int)>,
   max_transfers: Size,
+  max_gap_size: Size? = none,
 }
 
 // One trade has most of the customers, so it has crowded codes and the others have empty ones.
@@ -49,6 +50,23 @@ pub fn random_company(seed: Int) -> Company {
   borders = List.filled_by(6 + rng.below(8), _ => (rng.below(code_count), rng.below(code_count)))
   max_transfers = if rng.below(2) == 0 { rng.below(3) } else { rng.below(12) }
   Company { offices, homes, borders, max_transfers }
+}
+
+// This one fills its gaps. Several of its codes are outside every shape, so that their customers
+// compete for room, and it has more borders, so that depots compete for them.
+pub fn company_with_gaps(seed: Int) -> Company {
+  var company = random_company(seed), rng = random.new(u64(seed) + 1)
+  remote = List.filled_by(rng.below(9), _ => rng.below(code_count))
+  for edit home in company.homes {
+    if home.code is some(code) and remote.has(code) { home.x = 20 }
+  }
+
+  for _ in 0..rng.below(5) {
+    company.borders.push((rng.below(code_count), rng.below(code_count)))
+  }
+
+  company.max_gap_size = rng.below(code_count + 1)
+  company
 }
 
 fn random_office(edit rng: random.Rng, depot: Int) -> Office {
@@ -101,5 +119,6 @@ pub fn Company.inputs(self) -> Inputs {
     neighbors: postal_codes.read_neighbors("postal_code,neighbor\n{border_rows}"),
     depots: known,
     max_transfers: @max_transfers,
+    max_gap_size: @max_gap_size,
   }
 }

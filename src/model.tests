@@ -5,14 +5,18 @@ import ./trades { Trade }
 
 data Move { pocket: List<Int>, giver: Int?, taker: Int }
 
-// `owners` has each code's depot.
+// `owners` has each code's depot. `gap_sizes` has the codes that were in a gap before filling, and
+// `reasons` those that were left.
 pub type Model {
   trade: Trade,
   offices: List<Office>,
   homes: List<Home>,
   borders: List<(Int, Int)>,
   max_transfers: Int,
+  max_gap_size: Int?,
   owners: List<Int?> = [],
+  gap_sizes: Map<Int, Int> = Map(),
+  reasons: Map<Int, Text> = Map(),
   moves: List<Move> = [],
 }
 
@@ -23,9 +27,11 @@ pub fn Model.new(company: Company, trade: Trade) -> Model {
     homes: company.homes,
     borders: company.borders,
     max_transfers: company.max_transfers,
+    max_gap_size: company.max_gap_size,
   }
 
   model.owners = List.filled_by(code_count, code => model.award(code))
+  if company.max_gap_size is some(limit) { model.fill(limit) }
   model.repair()
   model
 }
@@ -118,6 +124,40 @@ fn Model.has_room(self, taker: Int, pocket: [Int]) -> Bool {
   some(:at_most(limit)) = @offices[taker].capacity else return true
   incoming == 0 or @load(taker) + incoming <= limit
 }
+
+fn Model.empty_codes(self) -> List<Int> {
+  codes_where(code => @is_listed(code) and @owners[code] is none)
+}
+
+fn Model.fill(edit self, limit: Int) {
+  for code in @empty_codes() { @gap_sizes[code] = @piece_of(code).size }
+  loop {
+    before = copy @owners
+    held = List.filled_by(depot_names.size, depot => codes_where(code => before[code] == depot))
+    waiting = @empty_codes().filter(code => @gap_sizes[code] <= limit)
+    for code in waiting.sorted_by(
+      each => (-@customers_in([each]).count(home => home.has_contract), each)
+    ) {
+      takers =
+        depots_where(depot => @contacts([code], held[depot]) > 0 and @has_room(depot, [code]))
+      @owners[code] = takers.max_by(depot => (@contacts([code], held[depot]), -depot))
+    }
+
+    if @owners == before { break }
+  }
+
+  for code in @empty_codes() {
+    @reasons[code] = if @gap_sizes[code] > limit {
+      "its gap is too large"
+    } else if @contacts([code], codes_where(other => @owners[other] is not none)) == 0 {
+      "it touches no depot's codes"
+    } else {
+      "no neighboring depot has room"
+    }
+  }
+}
+
+fn Model.was_filled(self, code: Int) -> Bool { @gap_sizes.has(code) and not @reasons.has(code) }
 
 fn Model.touching(self, pocket: [Int]) -> List<Int> {
   depots_where(depot => @contacts(pocket, @main_territory(depot)) > 0)
@@ -225,6 +265,7 @@ fn Model.basis(self, code: Int) -> Str {
   homes = @customers_in([code])
   served_count = homes.count(home => not @serving(home).is_empty())
   if @moves.any(move => move.pocket.has(code)) { return "pocket repair" }
+  if @was_filled(code) { return "filled from neighbors" }
   if homes.is_empty() {
     return if @owners[code] is none { "no customers" } else { "location" }
   }
@@ -244,6 +285,13 @@ pub fn Model.code_rows(self) -> List<Text> {
     serving = depots_where(depot => @served(homes, depot) > 0)
     counts = serving.map(depot => "{name_of(depot)} {@served(homes, depot)}").join(" | ")
     "{@trade},{code},{name_of(@owners[code])},{@basis(code)},{homes.size},{counts}"
+  })
+}
+
+pub fn Model.gap_rows(self) -> List<Text> {
+  codes_where(code => @gap_sizes.has(code)).map(code => {
+    counts = "{@gap_sizes[code]},{@customers_in([code]).size}"
+    "{@trade},{code},{counts},{name_of(@owners[code])},{@reasons.get(code) else ""}"
   })
 }
 
@@ -283,11 +331,14 @@ pub fn Model.code_warnings(self) -> List<Text> {
 
 // This trade's column of the overview, with each figure's label.
 pub fn Model.figures(self) -> List<(Text, Int)> {
-  var figures: List<(Text, Int)> = [
-    ("codes assigned", @owners.count(owner => owner is not none)),
-    ("pockets repaired", @moves.size),
-    ("pockets left", @pockets().size),
-  ]
+  var figures: List<(Text, Int)> = [("codes assigned", @owners.count(owner => owner is not none))]
+  if @max_gap_size is not none {
+    figures.push(("codes filled", codes_where(code => @was_filled(code)).size))
+    figures.push(("codes left empty", @reasons.size))
+  }
+
+  figures.push(("pockets repaired", @moves.size))
+  figures.push(("pockets left", @pockets().size))
   for outcome in ["kept", "settled", "transferred", "gained", "lost", "outside"] {
     figures.push(("customers {outcome}", @customers().count(home => @outcome(home) == outcome)))
   }

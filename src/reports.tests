@@ -1,5 +1,5 @@
 // Compares all that's written with a slow model, on small random companies.
-import ./companies { Company, random_company }
+import ./companies { Company, company_with_gaps, random_company }
 import ./conversion { Inputs }
 import ./customers
 import ./drawing
@@ -46,6 +46,12 @@ fn check_against_model(company: Company) -> List<Report> {
   expect rows_of(files, "pockets.csv") == models.flat_map(each => each.pocket_rows())
   expect rows_of(files, "codes.csv") == models.flat_map(each => each.code_rows())
   expect rows_of(files, "loads.csv") == models.flat_map(each => each.load_rows())
+  if company.max_gap_size is none {
+    expect not files.any(file => file.name == "gaps.csv")
+  } else {
+    expect rows_of(files, "gaps.csv") == models.flat_map(each => each.gap_rows())
+  }
+
   expect summary.warnings(conversions, inputs.neighbors)
     == models.flat_map(each => each.depot_warnings()) + models[0].code_warnings()
   check_overview(summary.overview(conversions), models)
@@ -93,13 +99,35 @@ test "the reports, the overview and the warnings match a model" {
   expect company_counts[",pocket repair,"] >= 200
 }
 
+const kinds_of_gap_row: [Str] = [
+  ",filled from neighbors,",
+  ",pocket repair,",
+  ",its gap is too large",
+  ",it touches no depot's codes",
+  ",no neighboring depot has room",
+]
+
+test "with gaps filled, they match the model too" {
+  set_time_limit(120s)
+  var company_counts = Map.of(kinds_of_gap_row, kind => (copy kind, 0))
+  for seed in 0..1500 {
+    files = check_against_model(company_with_gaps(seed))
+    for kind in kinds_of_gap_row {
+      if files.any(file => file.text.contains(kind)) { company_counts.increment(kind) }
+    }
+  }
+
+  expect company_counts.filter((_, count) => count < 100).is_empty()
+}
+
 // This lets `stet test --for` go on past those companies.
 test "any other company matches the model" (seed: u32) {
   _ = check_against_model(random_company(seed))
+  _ = check_against_model(company_with_gaps(seed))
 }
 
 test "the order of the rows doesn't change the tables" (seed: u16) {
-  company = random_company(seed)
+  company = if each(false, true) { company_with_gaps(seed) } else { random_company(seed) }
   turned = Company {
     ..company,
     homes: company.homes.reversed(),
