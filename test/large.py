@@ -2,12 +2,13 @@
 """Converts a nationwide company with the built program, $PROGRAM, and checks that its reports agree.
 
 There are 40,000 postal codes, and 100 depots with a wobbly shape of 1,000 corners for each trade.
-One customer in twenty has a mistyped code.
+One customer in twenty has a mistyped code. It runs without --fill-gaps, and then with it.
 The first argument, if any, is the number of customer rows.
 """
 import collections, csv, json, math, os, random, subprocess, sys, time
 
 ROW_COUNT = int(sys.argv[1]) if len(sys.argv) > 1 else 300_000
+CAPACITY = ROW_COUNT // 280
 TRADES = ["plumbing", "heating", "electrical"]
 SIDE = 200  # The codes are a grid of squares, each a tenth of a degree wide.
 random.seed(1)
@@ -51,40 +52,62 @@ customers = [customer(number) for number in range(ROW_COUNT)]
 with open("shapes.geojson", "w") as file:
     features = [shape(number, trade) for number in range(100) for trade in TRADES]
     json.dump({"type": "FeatureCollection", "features": features}, file)
-write_csv("depots.csv", "depot trade capacity", [[*pair, ROW_COUNT // 280] for pair in sorted(offered)])
+write_csv("depots.csv", "depot trade capacity", [[*pair, CAPACITY] for pair in sorted(offered)])
 write_csv("customers.csv", "customer trade postal_code latitude longitude contract", customers)
-write_csv("neighbors.csv", "postal_code neighbor", [
+borders = [
     [code_at(x, y), code_at(x + dx, y + dy)]
     for x in range(SIDE) for y in range(SIDE) for dx, dy in [(0, 1), (1, 0)]
-    if x + dx < SIDE and y + dy < SIDE])
-
-started = time.monotonic()
-ran = subprocess.run([os.environ["PROGRAM"], "--shapes", "shapes.geojson", "--depots", "depots.csv",
-                      "--customers", "customers.csv", "--neighbors", "neighbors.csv", "--out", "out"],
-                     stderr=subprocess.PIPE, text=True)
-assert ran.returncode == 0, ran.stderr
-print(f"{ROW_COUNT} rows took {time.monotonic() - started:.1f} s")
+    if x + dx < SIDE and y + dy < SIDE]
+write_csv("neighbors.csv", "postal_code neighbor", borders)
 
 real_codes = {code_at(x, y) for x in range(SIDE) for y in range(SIDE)}
 mistyped = {code for _, _, code, *_ in customers} - real_codes
-assert ran.stderr.count("isn't in the list of neighbors") == len(mistyped)
 
-depot_of = {}
-for trade in TRADES:
-    for row in read_report(trade):
-        assert (trade, row["postal_code"]) not in depot_of, row
-        assert (row["depot"], trade) in offered and row["postal_code"] in real_codes, row
-        depot_of[trade, row["postal_code"]] = row["depot"]
 
-uncovered = {name for name, trade, code, _, _, contract in customers
-             if contract == "yes" and (trade, code) not in depot_of}
-assert uncovered and uncovered == {row["customer"] for row in read_report("exceptions")}
+def convert_and_check(*options):
+    """Returns the depot of each trade and code, and the loads."""
+    started = time.monotonic()
+    ran = subprocess.run([os.environ["PROGRAM"], "--shapes", "shapes.geojson", "--depots", "depots.csv",
+                          "--customers", "customers.csv", "--neighbors", "neighbors.csv", "--out", "out",
+                          *options], stderr=subprocess.PIPE, text=True)
+    assert ran.returncode == 0, ran.stderr
+    print(f"{ROW_COUNT} rows took {time.monotonic() - started:.1f} s", *options)
+    assert ran.stderr.count("isn't in the list of neighbors") == len(mistyped)
 
-loads = collections.Counter((depot_of.get((trade, code)), trade) for _, trade, code, *_ in customers)
-takers = {(row["moved_to"], row["trade"]) for row in read_report("pockets") if row["moved_to"]
-          and row["customers"] != "0"}
-assert takers
-for row in read_report("loads"):
-    key = row["depot"], row["trade"]
-    assert int(row["after"]) == loads[key], row
-    assert key not in takers or loads[key] <= int(row["capacity"]), row
+    depot_of = {}
+    for trade in TRADES:
+        for row in read_report(trade):
+            assert (trade, row["postal_code"]) not in depot_of, row
+            assert (row["depot"], trade) in offered and row["postal_code"] in real_codes, row
+            depot_of[trade, row["postal_code"]] = row["depot"]
+
+    uncovered = {name for name, trade, code, _, _, contract in customers
+                 if contract == "yes" and (trade, code) not in depot_of}
+    assert uncovered and uncovered == {row["customer"] for row in read_report("exceptions")}
+
+    loads = collections.Counter((depot_of.get((trade, code)), trade) for _, trade, code, *_ in customers)
+    takers = {(row["moved_to"], row["trade"]) for row in read_report("pockets") if row["moved_to"]
+              and row["customers"] != "0"}
+    assert takers
+    for row in read_report("loads"):
+        key = row["depot"], row["trade"]
+        assert int(row["after"]) == loads[key], row
+        assert key not in takers or loads[key] <= int(row["capacity"]), row
+    return depot_of, loads
+
+
+unfilled, _ = convert_and_check()
+depot_of, loads = convert_and_check("--fill-gaps", str(len(real_codes)))
+
+# The gaps are the codes that the first run left empty, and each now has a depot or a reason.
+gaps = {(row["trade"], row["postal_code"]): row for row in read_report("gaps")}
+assert gaps.keys() == {(trade, code) for trade in TRADES for code in real_codes} - unfilled.keys()
+supported = {(trade, code) for trade in TRADES for pair in borders for code in pair
+             if depot_of.get((trade, pair[0])) == depot_of.get((trade, pair[1]))}
+for (trade, code), row in gaps.items():
+    assert row["depot"] == depot_of.get((trade, code), ""), row
+    assert bool(row["depot"]) != bool(row["left_because"]), row
+    if row["depot"]:
+        assert (trade, code) in supported, row
+        assert row["customers"] == "0" or loads[row["depot"], trade] <= CAPACITY, row
+assert any(row["depot"] and row["customers"] != "0" for row in gaps.values())
