@@ -434,9 +434,10 @@ test "--fill-gaps mends a false pocket, and leaves a large gap whole" with scena
   })
 }
 
-test "without --fill-gaps, the gaps stay" with scenarios {
+test "without --fill-gaps, the gaps stay, even after a run with it" with scenarios {
   with_tool(() => {
     write_false_pocket()
+    if each(false, true) { expect run_command("{command} --fill-gaps 2").exit_code == 0 }
     ran = run_command(command)
     expect ran.exit_code == 0
     expect report_lines("plumbing.csv")[1..] == ["01,A", "03,B", "04,B"]
