@@ -61,7 +61,18 @@ pub fn convert(inputs: Inputs, trade: Trade) -> Conversion {
   }
 
   // Unless gaps are filled, the repairs start from those awards.
-  claim if inputs.max_gap_size is none { identical(result.filled, result.awarded) }
+  claim if inputs.max_gap_size is none {
+    identical(result.filled, result.awarded) and result.gaps is none
+  }
+
+  // Only small gaps are filled, from their edges and within capacity, and every gap is listed.
+  claim plan.is_safe_change(result.awarded, result.filled)
+  claim if inputs.max_gap_size is some(limit) {
+    gaps.fills_only_small_gaps(result.awarded, result.filled, inputs.neighbors, limit)
+      and gaps.starts_no_island(result.awarded, result.filled, inputs.neighbors)
+      and result.gaps is some(listed)
+      and gaps.account_for(listed, result.awarded, result.filled, inputs.neighbors, limit)
+  }
 
   // After that only the listed pockets move, each to a depot that it touches, that has room
   // and that's within the limit on transfers.
@@ -70,6 +81,7 @@ pub fn convert(inputs: Inputs, trade: Trade) -> Conversion {
     pockets.is_sound(ruling, result.plan, inputs.neighbors, inputs.max_transfers)
   }
 
+  claim plan.is_safe_change(result.filled, result.plan)
   claim plan.is_safe_change(result.awarded, result.plan)
 
   // Every pocket that's still there is listed, and no neighbor may take it within those limits.
@@ -138,6 +150,21 @@ pub proof fn covers_or_names(inputs: Inputs, trade: Trade, placed: Placed) {
       and inputs.neighbors.has(name)
       and converted.plan.depot_of(name) is some(depot)
       and inputs.depots.offers(trade).has(depot))
+}
+
+// A dispatcher who looks up a real code finds a depot, or else the reason that there's none.
+pub proof fn fills_or_explains(inputs: Inputs, trade: Trade, name: PostalCode) {
+  spec converted = convert(inputs, trade)
+
+  require inputs.max_gap_size is not none and converted.plan.codes.has(name)
+
+  claim (converted.plan.depot_of(name) is none)
+    == (converted.gaps is some(listed)
+      and listed.get(name) is some(code)
+      and code.left_because is not none)
+
+  prove converted.awarded.codes.has(name)
+  prove (converted.plan.depot_of(name) is none) == (converted.filled.depot_of(name) is none)
 }
 
 // How many customers in these codes the list of changes calls transferred.

@@ -59,6 +59,9 @@ pub fn spread(
   }
 
   claim is_spread_from(starts, result, neighbors)
+  claim every i, a in result {
+    every j, b in result { i == j or a != b }
+  }
 
   reached = graph.reachable(starts, code => neighbors.touching(code).filter(may_enter))
 
@@ -135,7 +138,7 @@ pub fn find(current: Plan, neighbors: Neighbors) -> List<Piece> {
   pieces
 }
 
-proof fn spreading_connects(
+pub proof fn spreading_connects(
   start: PostalCode,
   order: [PostalCode],
   codes: [PostalCode],

@@ -103,6 +103,12 @@ pub spec fn is_safe_change(before: Plan, after: Plan) -> Bool {
     }
 }
 
+pub spec fn lowers_no_load(before: Plan, after: Plan) -> Bool {
+  every depot: Depot {
+    customers_of(after.codes, depot) >= customers_of(before.codes, depot)
+  }
+}
+
 spec fn is_lawful_for(plan: Plan, names: [PostalCode], depot: Depot) -> Bool {
   every name in names {
     plan.codes.get(name) is some(code) and awards.is_lawful(code.customers, plan.offers, depot)
@@ -125,7 +131,7 @@ pub spec fn is_within_capacity(plan: Plan, depot: Depot) -> Bool {
 }
 
 // The depot offers the trade, and these codes would add no customers or leave it within capacity.
-spec fn fits(plan: Plan, names: [PostalCode], depot: Depot) -> Bool {
+pub spec fn fits(plan: Plan, names: [PostalCode], depot: Depot) -> Bool {
   some(:at_most(limit)) = plan.offers.get(depot) else return plan.offers.has(depot)
   customers_in(plan, names) == 0
     or customers_of(plan.codes, depot) + customers_in(plan, names) <= limit
@@ -172,6 +178,9 @@ pub fn Plan.transfer(edit self, names: [PostalCode], depot: Depot) -> Bool {
   claim result or identical(self, old self)
   claim result == can_take(old self, names, depot)
   claim if result and customers_in(old self, names) > 0 { is_within_capacity(self, depot) }
+  claim if every name in names { (old self).depot_of(name) is none } {
+    lowers_no_load(old self, self)
+  }
 
   // The named codes end up with the depot, and every other code keeps its own.
   claim every name: PostalCode {
@@ -191,6 +200,10 @@ pub fn Plan.transfer(edit self, names: [PostalCode], depot: Depot) -> Bool {
     }
 
     invariant every other: Depot { other == depot or @load(other) <= before.load(other) }
+    invariant if every taken in names { before.depot_of(taken) is none } {
+      every other: Depot { @load(other) >= before.load(other) }
+    }
+
     invariant @load(depot)
       <= before.load(depot) + names[..at].sum(done => before.codes[done].customers.size)
 
@@ -213,6 +226,11 @@ fn Plan.assign(edit self, name: PostalCode, depot: Depot) {
   }
 
   claim every other: Depot { other == depot or @load(other) <= (old self).load(other) }
+  claim every other: Depot {
+    (other != depot and (old self).depot_of(name) == other)
+      or @load(other) >= (old self).load(other)
+  }
+
   claim @load(depot) <= (old self).load(depot) + (old @codes)[name].customers.size
 
   edit code = @codes[name]
