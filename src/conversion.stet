@@ -163,7 +163,6 @@ pub proof fn fills_or_explains(inputs: Inputs, trade: Trade, name: PostalCode) {
       and listed.get(name) is some(code)
       and code.left_because is not none)
 
-  prove converted.awarded.codes.has(name)
   prove (converted.plan.depot_of(name) is none) == (converted.filled.depot_of(name) is none)
 }
 

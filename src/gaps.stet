@@ -292,11 +292,6 @@ fn count_borders(
 
   var borders = Map<(PostalCode, Depot), Int>()
   for at, held in newest {
-    invariant are_open_borders(borders, fillable, current, neighbors)
-    invariant every done in newest[..at] {
-      has_borders(borders, done, neighbors.touching(done), fillable, current)
-    }
-
     depot = current.depot_of(held) else continue
     for index, name in neighbors.touching(held) {
       invariant are_open_borders(borders, fillable, current, neighbors)

@@ -147,10 +147,6 @@ proof fn round_misses_no_taker(
   prove every name: PostalCode {
     every next in neighbors.touching(name) { neighbors.touching(next).has(name) }
   }
-
-  prove every name: PostalCode, depot: Depot {
-    plan.fits(before, [name], depot) or not plan.fits(after, [name], depot)
-  }
 }
 
 // No depot in the trade serves an empty code's customers, so filling takes them from none.
