@@ -24,14 +24,17 @@ will have no depot, and those under contract are exceptions.
 2. Each code goes to the depot that serves most of its customers, of those that offer the trade. A
    tie goes to the one with more customers under contract, and then to the first by name. A code
    with no customers in this trade goes by where its customers in other trades are.
-3. A depot's main territory is its connected group of codes with the most customers, and any other
+3. With `--fill-gaps N`, gaps of at most N codes are filled. A gap is a connected group of real
+   codes that step 2 left with no depot. It fills from its edges, in rounds, and each code goes to
+   the depot that touches it most, of those with room. With N of 0, the gaps are only listed.
+4. A depot's main territory is its connected group of codes with the most customers, and any other
    group is a pocket. A pocket moves whole to a depot whose main territory it touches and that has
    room, unless that would take away a code whose customers all belong to one depot, or leave more
    than 10 of the pocket's customers `transferred`: served today, but not by that depot.
    `--max-transfers N` sets another limit, a whole number from 0 up.
 
-Capacity and the limit on transfers only apply to the third step. A depot that the counts overload
-gets a warning. NOTES.md has the finer rules.
+Capacity only applies to steps 3 and 4, and the limit on transfers only to step 4. A depot that the
+counts overload gets a warning. NOTES.md has the finer rules.
 
 ## What it writes
 It prints an overview, and replaces the `--out` folder in one step. It refuses a folder that holds
@@ -45,6 +48,7 @@ anything but these files, which it knows by their names and their headers.
 | `pockets.csv` | Each pocket that moved or is left, and where it went or why it stays. |
 | `codes.csv` | Every code, with its counts and why it has its depot, or has none. |
 | `loads.csv` | Each depot's customers today, gained, lost and afterward, beside its capacity. |
+| `gaps.csv` | Only with `--fill-gaps`: every code of every gap, with the gap's size, and the depot that the code ends up with or why it has none. A run without the option removes it. |
 
 It exits with 0 once the reports are saved, even if they have exceptions. It exits with 1 for a
 mistake in an input, 2 for a wrong option or path, and 3 if the reports couldn't be saved. If
@@ -54,9 +58,16 @@ they were saved but the overview couldn't be printed, it exits with 101, or 141 
 These are proved of each trade's conversion, for any inputs once they've been read:
 - Every customer in the trade takes part, and is served today by just the depots whose shapes for
   that trade cover them, by the winding rule and with edges and holes.
-- Before pockets are repaired, each real code has the depot that step 2 gives it, including ties and
+- Before any filling or repair, each real code has the depot that step 2 gives it, including ties and
   codes with no customers. It has none only if no depot that offers the trade serves anyone who's
   counted.
+- Filling gives a depot only to a code that had none, in a gap of at most N codes. That depot holds
+  a code touching it, and a chain of the depot's codes joins it to one that was awarded in step 2.
+  Without `--fill-gaps`, nothing is filled.
+- Filling never takes a depot over its capacity, or further over it.
+- With `--fill-gaps`, the gaps have just the real codes that step 2 left empty, each with its gap's
+  size. A code ends up with no depot if and only if it has a reason, which is the first that's true
+  when filling ends. So in a gap of at most N codes, none is left beside a depot that then has room.
 - A code has at most one depot for a trade, and that depot offers the trade. A code that isn't in
   the list of neighbors has none.
 - If a real code's served customers all belong to a depot that offers the trade, it ends up with a
@@ -64,7 +75,7 @@ These are proved of each trade's conversion, for any inputs once they've been re
 - A customer who has a real code, and is served by a depot that offers the trade, is never lost.
 - Each pocket that's listed is a whole connected group of one depot's codes, and its codes end up
   where the list says. Its depot keeps another group with at least as many customers. Every code
-  that's in no moved pocket keeps the depot that step 2 gave it.
+  that's in no moved pocket keeps the depot that step 2 or 3 gave it.
 - A pocket only moves to another depot whose codes it touches. If it has customers, that depot ends
   up within its capacity. Repairs never take any depot over its capacity, or further over it.
 - No pocket that moves has more transferred customers than the limit.
@@ -84,13 +95,16 @@ The proofs start after the files are read and stop before the rows are written, 
 of a run that panics or never ends. These are only tested:
 - **Reading the four files,** and so each depot's offers, the shapes' corners, which codes are real,
   which touch and which spellings are one code, on examples and on disguised and damaged input.
-- **Reading `--max-transfers`,** and its default of 10.
+- **Reading `--fill-gaps` and `--max-transfers`,** and the latter's default of 10.
+- **Which depot gets a gap's code** if several could, and the order in which those codes are tried.
 - **Which neighbor gets a pocket** if several could, the order in which pockets are tried, and the
   reason that's given for one that stays.
 - **The alphabetical order** that breaks a tie, since the claims take it from the code.
 - **The text of the reports,** with the causes in exceptions.csv and all of codes.csv and loads.csv,
   and the overview and the warnings. All of that, and so the choice of moves too, is compared with a
-  separate slow model, for all three trades of 1,500 random companies.
+  separate slow model, for all three trades of 1,500 random companies, and of 1,500 more with
+  `--fill-gaps`.
 - **Saving,** under crashes, disk failures and simultaneous runs.
 
-Two million customer rows in 40,000 codes took 12 seconds and 1.2 GB.
+Two million customer rows in 40,000 codes took 12 seconds and 1.2 GB. Filling added under half a
+second, even when nearly every code was in a gap.
