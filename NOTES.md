@@ -1,9 +1,15 @@
 # Notes
 
+## Open questions about the spec
+- **May an override take a code whose customers all belong to one depot?** SPEC.md says that such a
+  code stays with that depot, and the ticket for `--overrides` sets aside only capacity and the limit
+  on transfers. So rule 3 wins, and the row is skipped with a warning.
+
 ## Rules that must always hold
 1. A postal code has at most one depot for each trade.
 2. A depot never gets a code for a trade that it doesn't offer.
-3. A real code whose customers all belong to one depot stays with it, even if it's a pocket.
+3. A real code whose customers all belong to one depot stays with it, even if it's a pocket or
+   an override names another depot.
 4. Every customer under contract has a depot through a real code, or is named as an exception.
 5. Every customer who is gained, lost or transferred is listed.
 6. Repairing pockets never takes a depot over its capacity, or further over it.
@@ -15,6 +21,9 @@
     depot that holds a code touching it.
 11. Filling never takes a depot over its capacity, or further over it.
 12. With `--fill-gaps`, every real code has a depot in each trade, or a reason in gaps.csv.
+13. A code whose override was applied ends up with that depot.
+14. In a run that succeeds, every override is applied or has a warning.
+15. An override in one trade changes nothing in another.
 
 ## Other rules
 - Where shapes overlap, every depot whose shape covers a customer serves them, and the customer
@@ -24,10 +33,11 @@
 - Customers outside every shape belong to nobody, so a code stays with the depot that serves all of
   its other customers.
 - A code with no customers in a trade is placed by its customers in other trades. With none of those
-  either, it gets no depot, even in the middle of a territory, unless `--fill-gaps` fills it.
+  either, it gets no depot, even in the middle of a territory, unless an override or
+  `--fill-gaps` gives it one.
 - Someone who uses both of those other trades counts twice, once for each row.
-- Capacity limits just the filling and the repairs. A depot that the counts put over its capacity is
-  reported, and keeps its codes.
+- Capacity limits just the filling and the repairs. A depot that the counts or the overrides put
+  over its capacity is reported, and keeps its codes.
 - A customer on a shape's edge is inside it. Locations are rounded to seven decimal places.
 - Ground that a hand-drawn line loops around twice is inside the shape. A line that isn't closed is
   closed for it. A shape that crosses longitude 180 has to be cut there, as GeoJSON asks.
@@ -46,6 +56,16 @@
 - `contract` may also be y, n, true, false, 1 or 0. A blank one, or a blank coordinate, is refused.
 - A customer or a depot that's listed twice for one trade is refused.
 - A depot's load is every customer in its codes, including those who were outside every shape.
+- An override is skipped, with the first reason that applies, if its code isn't real (rule 8), its
+  depot doesn't offer the trade or is closing (rule 2), or the code's customers all belong to another
+  depot (rule 3). The code is then like any other, and its pocket may move.
+- A code that's overridden twice for one trade is refused, even if the rows agree or would be skipped.
+- An overridden code counts in its new depot's load, so it uses and frees room for filling and
+  repairs. It counts toward which piece is the main territory too, and it can cut a territory in two.
+  So an override can make a pocket of other codes, which may then move.
+- In codes.csv an overridden code's basis is `override`, even if its award was the same.
+- A pocket that has an overridden code stays whole because "it has an overridden code", whatever
+  other reasons apply.
 - Gaps fill in rounds, until one fills nothing. A round tries each empty code that touched a depot's
   code when it began: those with more contract customers in the trade first, across all gaps, and
   then in the order of the assignment tables.
@@ -65,7 +85,8 @@
   that serves most of its customers, then to the one it touches most, then to the first by name.
 - A pocket is never split. It moves whole to one depot, or stays whole.
 - Each move has to fit by itself, so two full depots don't swap pockets.
-- A code whose customers are all in two depots' shapes may move between those two in a repair.
+- A code whose customers are all in two depots' shapes may move between those two, in a repair or by
+  an override.
 - The limit on transfers counts all of a pocket's customers who are served today but not by the
   taker, even those whom the award had already transferred.
 - `--max-transfers` and `--fill-gaps` take digits alone, with no sign, and any number of them.
