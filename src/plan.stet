@@ -10,6 +10,7 @@ pub data Code { customers: List<Placed>, depot: Depot? }
 pub type Plan {
   pub readonly offers: Offers,
   pub readonly codes: Map<PostalCode, Code>,
+  pub readonly overridden: Map<PostalCode, Depot> = Map(),  // The codes that were set by hand.
   loads: Map<Depot, Int>,
 }
   claim every depot: Depot { (@loads.get(depot) else 0) == customers_of(@codes, depot) }
@@ -22,6 +23,8 @@ pub type Plan {
     code.depot is not none
       or every depot, _ in @offers { awards.served_count(code.customers, depot) == 0 }
   }
+  // A code that was set by hand has that depot.
+  claim every name, depot in @overridden { @codes.get(name) is some(code) and code.depot == depot }
 
 // How many customers are in the depot's codes.
 pub spec fn customers_of(codes: Map<PostalCode, Code>, depot: Depot) -> Int {
@@ -30,7 +33,7 @@ pub spec fn customers_of(codes: Map<PostalCode, Code>, depot: Depot) -> Int {
 
 // Awards each of the `known` codes by its counts. A customer in any other code is left out.
 pub fn Plan.new(customers: [Placed], known: [PostalCode], take offers: Offers) -> Plan {
-  claim result.offers == old offers
+  claim result.offers == old offers and result.overridden.is_empty()
   claim every name, code in result.codes {
     code.customers == customers.filter(placed => placed.customer.code == name)
   }
@@ -89,13 +92,18 @@ pub fn Plan.depot_of(self, name: PostalCode) -> Depot? { (try @codes.get(name)).
 
 pub fn Plan.load(self, depot: Depot) -> Int { @loads.get(depot) else 0 }
 
-// `after` has the same offers and the same customers in each code, and any depot that has gained
-// customers is within its capacity.
+// `after` has the same offers, and the same customers in each code.
+pub spec fn has_same_facts(before: Plan, after: Plan) -> Bool {
+  identical(after.offers, before.offers) and every name: PostalCode {
+    after.codes.get(name)?.customers == before.codes.get(name)?.customers
+  }
+}
+
+// `after` also has the same overrides, and any depot that has gained customers is within its
+// capacity.
 pub spec fn is_safe_change(before: Plan, after: Plan) -> Bool {
-  identical(after.offers, before.offers)
-    and (every name: PostalCode {
-      after.codes.get(name)?.customers == before.codes.get(name)?.customers
-    })
+  has_same_facts(before, after)
+    and identical(after.overridden, before.overridden)
     and every depot, capacity in before.offers {
       if capacity is :at_most(limit) {
         customers_of(after.codes, depot) <= max(limit, customers_of(before.codes, depot))
@@ -138,7 +146,13 @@ pub spec fn fits(plan: Plan, names: [PostalCode], depot: Depot) -> Bool {
 }
 
 pub spec fn can_take(plan: Plan, names: [PostalCode], depot: Depot) -> Bool {
-  is_lawful_for(plan, names, depot) and fits(plan, names, depot)
+  (every name in names { not plan.overridden.has(name) })
+    and is_lawful_for(plan, names, depot)
+    and fits(plan, names, depot)
+}
+
+pub fn Plan.has_override(self, names: [PostalCode]) -> Bool {
+  names.any(name => @overridden.has(name))
 }
 
 pub fn Plan.may_hold(self, names: [PostalCode], depot: Depot) -> Bool {
@@ -187,10 +201,13 @@ pub fn Plan.transfer(edit self, names: [PostalCode], depot: Depot) -> Bool {
     @depot_of(name) == if result and names.has(name) { depot } else { (old self).depot_of(name) }
   }
 
-  if not @may_hold(names, depot) or not @has_room(names, depot) { return false }
+  if @has_override(names) or not @may_hold(names, depot) or not @has_room(names, depot) {
+    return false
+  }
+
   spec before = self
   for at, name in names {
-    invariant identical(@offers, before.offers)
+    invariant identical(@offers, before.offers) and identical(@overridden, before.overridden)
     invariant every other: PostalCode {
       @codes.get(other)?.customers == before.codes.get(other)?.customers
     }
@@ -214,9 +231,29 @@ pub fn Plan.transfer(edit self, names: [PostalCode], depot: Depot) -> Bool {
   true
 }
 
+// Why a code can't be given to a depot, even by hand.
+pub table Refusal | text: Str {
+  not_listed      | "the code isn't in the list of neighbors"
+  not_offered     | "the depot doesn't offer the trade"
+  one_depot       | "the code's customers all belong to another depot"
+}
+
+// Gives the code to the depot for good, whatever its capacity, or says why not and changes nothing.
+pub fn Plan.override(edit self, name: PostalCode, depot: Depot) -> Refusal? {
+  proved require not @overridden.has(name)
+
+  if not @codes.has(name) { return :not_listed }
+  if not @offers.has(depot) { return :not_offered }
+  if not @may_hold([name], depot) { return :one_depot }
+  @assign(name, depot)
+  @overridden[name] = depot
+  none
+}
+
 fn Plan.assign(edit self, name: PostalCode, depot: Depot) {
   proved require @codes.get(name) is some(held) and awards.is_lawful(held.customers, @offers, depot)
-  claim identical(@offers, old @offers)
+  proved require not @overridden.has(name)
+  claim identical(@offers, old @offers) and identical(@overridden, old @overridden)
   claim every other: PostalCode {
     @codes.get(other)?.customers == (old @codes).get(other)?.customers
   }

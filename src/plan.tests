@@ -51,3 +51,24 @@ test "a full depot can still take a code with no customers" {
   var plan = plan_with_capacity(0)
   expect plan.transfer(["5"], "B") and plan.depot_of("5") == "B"
 }
+
+test "an override ignores capacity, and moves the code's load" {
+  var plan = plan_with_capacity(0)
+  expect plan.override("1", "B") is none and plan.depot_of("1") == "B"
+  expect plan.load("A") == 3 and plan.load("B") == 3
+}
+
+test "an override is refused for the first rule that it would break" {
+  var plan = plan_with_capacity(9)
+  expect plan.override("6", each("B", "C")) == :not_listed
+  expect plan.override(each("1", "3", "5"), "C") == :not_offered
+  expect plan.override("3", "B") == :one_depot
+  expect plan == plan_with_capacity(9)
+}
+
+test "an overridden code can't be transferred, even if its award was the same" {
+  var plan = plan_with_capacity(9)
+  expect plan.override("1", "A") is none
+  expect not plan.transfer(["1", "2"], "B")
+  expect plan.depot_of("1") == "A" and plan.depot_of("2") == "A"
+}

@@ -133,6 +133,7 @@ pub fn find(current: Plan, neighbors: Neighbors) -> List<Piece> {
 }
 
 pub table Obstacle | text: Str {
+  overridden       | "it has an overridden code"
   no_neighbor      | "it touches no other depot's main territory"
   one_depot        | "it has a code whose customers all belong to one depot"
   too_many         | "it would transfer too many customers"
@@ -246,6 +247,8 @@ fn judge(
   claim if result is :leave(_) {
     is_stuck(pocket, current, neighbors, isolated, max_transfers)
   }
+
+  if current.has_override(pocket.codes) { return :leave(:overridden) }
 
   var borders = Map<Depot, Int>()
   for at, code in pocket.codes {

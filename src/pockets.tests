@@ -8,6 +8,7 @@ fn repair_row(
   row: Str,
   limits: [(Str, Int)] = [],
   max_transfers: Size = 10,
+  by_hand: [(Str, Str)] = [],
 ) -> (Text, List<Verdict>) {
   var customers = List<Placed>(), neighbors = Neighbors(), offers = unlimited("ABC")
   words = row.words().list()
@@ -21,6 +22,7 @@ fn repair_row(
   for (depot, limit) in limits { offers[depot] = :at_most(limit) }
 
   var repaired = Plan(customers, neighbors.codes(), offers)
+  for (code, depot) in by_hand { expect repaired.override(code, depot) is none }
   verdicts = repair(edit repaired, neighbors, max_transfers).map(ruling => ruling.verdict)
   (neighbors.codes().map(code => repaired.depot_of(code) else "-").join(""), verdicts)
 }
@@ -68,4 +70,20 @@ test "a move reconnects the pocket behind it, which then stays" {
 test "a move frees room for a pocket that was refused" {
   (depots_after, verdicts) = repair_row("BBBBBB AAAAAA BBA - CCC AAAC", [("A", 10)])
   expect depots_after == "BAA-CC" and verdicts == [Verdict.move_to("C"), :move_to("A")]
+}
+
+test "a pocket with an overridden code stays whole" {
+  expect repair_row("AAAAAAA BB AAB AAB").0 == "ABBB"
+  expect repair_row("AAAAAAA BB AAB AAB", by_hand: [(each("2", "3"), "A")])
+    == ("ABAA", [Verdict.leave(:overridden)])
+}
+
+test "an overridden code comes before every other reason to stay" {
+  row = each("AAAAA - AAB", "AAAAA BB A", "AAAAA BB AAB")
+  expect repair_row(row, [("B", 2)], each(0, 10), [("2", "A")]).1 == [Verdict.leave(:overridden)]
+}
+
+test "a move may reconnect an overridden code, which is then in no pocket" {
+  expect repair_row("BBBBBB AAB AAB AAAAAA", by_hand: [("2", "B")])
+    == ("BBBA", [Verdict.move_to("B")])
 }
