@@ -5,6 +5,7 @@ import ./customers { Customer }
 import ./depots { Depot, Depots }
 import ./drawing { Drawing, Placed }
 import ./gaps { Gaps }
+import ./overrides { Overrides, Skipped }
 import ./plan { Plan }
 import ./pockets { Ruling }
 import ./postal_codes { Neighbors, PostalCode }
@@ -17,15 +18,18 @@ pub data Inputs {
   neighbors: Neighbors,
   max_transfers: Size,         // How many customers moving one pocket may leave transferred.
   max_gap_size: Size? = none,  // The largest gap to fill. If it's none, gaps aren't looked for.
+  overrides: Overrides = Overrides {},
 }
 
 pub data Conversion {
   trade: Trade,
   drawn: Set<Depot>,  // The depots that have a shape for the trade.
   customers: List<Placed>,
-  awarded: ProofOnly<Plan>,  // The plan before any gap was filled.
-  filled: ProofOnly<Plan>,   // The plan before any pocket was repaired.
+  awarded: ProofOnly<Plan>,   // The plan before any override was applied.
+  adjusted: ProofOnly<Plan>,  // The plan before any gap was filled.
+  filled: ProofOnly<Plan>,    // The plan before any pocket was repaired.
   plan: Plan,
+  skipped: Skipped,
   gaps: Gaps?,  // It's none if gaps weren't looked for.
   rulings: List<Ruling>,
 }
@@ -60,18 +64,23 @@ pub fn convert(inputs: Inputs, trade: Trade) -> Conversion {
     awards.is_award(voters_of(name, code, inputs, trade), result.plan.offers, code.depot)
   }
 
-  // Unless gaps are filled, the repairs start from those awards.
+  // Unless there are overrides, filling starts from those awards.
+  claim if inputs.overrides.in_trade(trade).is_empty() {
+    identical(result.adjusted, result.awarded)
+  }
+
+  // Unless gaps are filled, the repairs start from there too.
   claim if inputs.max_gap_size is none {
-    identical(result.filled, result.awarded) and result.gaps is none
+    identical(result.filled, result.adjusted) and result.gaps is none
   }
 
   // Only small gaps are filled, from their edges and within capacity, and every gap is listed.
-  claim plan.is_safe_change(result.awarded, result.filled)
+  claim plan.is_safe_change(result.adjusted, result.filled)
   claim if inputs.max_gap_size is some(limit) {
-    gaps.fills_only_small_gaps(result.awarded, result.filled, inputs.neighbors, limit)
-      and gaps.starts_no_island(result.awarded, result.filled, inputs.neighbors)
+    gaps.fills_only_small_gaps(result.adjusted, result.filled, inputs.neighbors, limit)
+      and gaps.starts_no_island(result.adjusted, result.filled, inputs.neighbors)
       and result.gaps is some(listed)
-      and gaps.account_for(listed, result.awarded, result.filled, inputs.neighbors, limit)
+      and gaps.account_for(listed, result.adjusted, result.filled, inputs.neighbors, limit)
   }
 
   // After that only the listed pockets move, each to a depot that it touches, that has room
@@ -82,7 +91,7 @@ pub fn convert(inputs: Inputs, trade: Trade) -> Conversion {
   }
 
   claim plan.is_safe_change(result.filled, result.plan)
-  claim plan.is_safe_change(result.awarded, result.plan)
+  claim plan.is_safe_change(result.adjusted, result.plan)
 
   // Every pocket that's still there is listed, and no neighbor may take it within those limits.
   claim pockets.is_finished(result.rulings, result.plan, inputs.neighbors, inputs.max_transfers)
@@ -93,12 +102,25 @@ pub fn convert(inputs: Inputs, trade: Trade) -> Conversion {
   var draft = Plan(placed, inputs.neighbors.codes(), inputs.depots.offers(trade))
   award_empty_codes(edit draft, inputs, trade)
   awarded: ProofOnly<Plan> = proof_only(draft)
+  skipped = overrides.apply(edit draft, inputs.overrides.in_trade(trade))
+  adjusted: ProofOnly<Plan> = proof_only(draft)
   var found: Gaps? = none
   if inputs.max_gap_size is some(limit) { found = gaps.fill(edit draft, inputs.neighbors, limit) }
   filled: ProofOnly<Plan> = proof_only(draft)
   rulings = pockets.repair(edit draft, inputs.neighbors, inputs.max_transfers)
   drawn = inputs.drawing.depots_in(trade)
-  Conversion { trade, drawn, customers: placed, awarded, filled, plan: draft, gaps: found, rulings }
+  Conversion {
+    trade,
+    drawn,
+    customers: placed,
+    awarded,
+    adjusted,
+    filled,
+    plan: draft,
+    skipped,
+    gaps: found,
+    rulings,
+  }
 }
 
 spec fn voters_of(name: PostalCode, code: plan.Code, inputs: Inputs, trade: Trade) -> [Placed] {

@@ -1,4 +1,4 @@
-// A gap is a connected group of codes that the awards left with no depot.
+// A gap is a connected group of codes that the awards and overrides left with no depot.
 part proofs/gaps
 
 import ./depots { Depot }

@@ -1,4 +1,4 @@
-// Reads the four input files, converts each trade, and saves the reports.
+// Reads the input files, converts each trade, and saves the reports.
 import cli
 import io
 import system
@@ -7,6 +7,7 @@ import ./customers
 import ./depots
 import ./drawing
 import ./output
+import ./overrides { Overrides }
 import ./postal_codes
 import ./reports { Report }
 import ./sheet { Mistake }
@@ -26,10 +27,16 @@ data Options {
 
   // fill each gap of at most N codes from its neighbors, and list all gaps in gaps.csv
   fill_gaps: Limit?,
+
+  // CSV: trade, postal_code, depot, for the codes whose depots are set by hand
+  overrides: cli.File?,
 }
 
 Options is cli.Cli {
-  out as "--out FOLDER", max_transfers as "--max-transfers N", fill_gaps as "--fill-gaps N"
+  out as "--out FOLDER",
+  max_transfers as "--max-transfers N",
+  fill_gaps as "--fill-gaps N",
+  overrides as "--overrides PATH"
 }
 
 // Any whole number from 0 up. No list is longer than the largest Size, so a larger limit is the
@@ -79,16 +86,25 @@ fn read_inputs(options: Options) -> Inputs {
     depots: known,
     max_transfers: options.max_transfers.count,
     max_gap_size: options.fill_gaps?.count,
+    overrides: match options.overrides {
+      some(file) => read_input(file, text => overrides.read(text, known))
+      none => Overrides {}
+    },
   }
 }
 
 // Saving replaces the whole folder, so it may hold nothing but an earlier run's reports.
 fn check_replaceable(options: Options, files: [Report]) {
   for input in [options.shapes, options.depots, options.customers, options.neighbors] {
-    if io.is_within(input.path(), options.out.path()) { fail holds(options.out, input.text()) }
+    check_outside(input, options.out)
   }
 
+  if options.overrides is some(input) { check_outside(input, options.out) }
   if output.find_stranger(options.out.path(), files) is some(name) { fail holds(options.out, name) }
+}
+
+fn check_outside(input: cli.File, folder: cli.File) {
+  if io.is_within(input.path(), folder.path()) { fail holds(folder, input.text()) }
 }
 
 spec fn is_found_outside(input: cli.File, folder: Path) -> Bool {
@@ -111,6 +127,7 @@ fn run(options: Options) {
       and is_found_outside(options.depots, folder)
       and is_found_outside(options.customers, folder)
       and is_found_outside(options.neighbors, folder)
+      and (if options.overrides is some(file) { is_found_outside(file, folder) })
       and output.find_stranger(folder, saved) returned none
   }
 

@@ -1,11 +1,15 @@
 // The codes whose depots the dispatchers have set by hand.
 import ./depots { Depot, Depots }
+import ./plan { Plan, Refusal }
 import ./postal_codes { PostalCode }
 import ./sheet
 import ./trades { Trade }
 
 // The depot that's asked for each code, in one trade.
 pub type Requests = Map<PostalCode, Depot>
+
+// Why each request that wasn't applied was skipped.
+pub type Skipped = Map<PostalCode, Refusal>
 
 pub data Overrides { by_trade: Map<Trade, Requests> = Map() }
 
@@ -27,4 +31,16 @@ fn Overrides.add(edit self, row: sheet.Row, known: Depots) {
   edit requests = @by_trade.get_or_insert(trade, Map())
   if requests.has(code) { fail row.mistake("{code} is listed twice for {trade}") }
   requests[code] = depot
+}
+
+// Gives each code to the depot that's asked for it, unless a rule that always holds forbids that.
+pub fn apply(edit current: Plan, requests: Requests) -> Skipped {
+  proved require current.overridden.is_empty()
+
+  var skipped = Skipped()
+  for name, depot in requests {
+    if current.override(name, depot) is some(refusal) { skipped[name] = refusal }
+  }
+
+  skipped
 }

@@ -135,7 +135,9 @@ fn code_list(conversions: [Conversion]) -> Text {
             converted.trade.name,
             name,
             code.depot else "",
-            if moved.has(name) {
+            if converted.plan.overridden.has(name) {
+              "override"
+            } else if moved.has(name) {
               "pocket repair"
             } else if converted.was_filled(name) {
               "filled from neighbors"

@@ -101,6 +101,12 @@ pub fn warnings(conversions: [Conversion], neighbors: Neighbors) -> List<Text> {
     }
   }
 
+  for converted in conversions {
+    for code, refusal in converted.skipped {
+      found.push("the override of {code} for {converted.trade} is skipped: {refusal.text}")
+    }
+  }
+
   // This is often a code that lost its leading zero in a spreadsheet.
   var unlisted = Set<PostalCode>()
   for converted in conversions {
