@@ -4,6 +4,7 @@ import ./conversion { Inputs }
 import ./customers
 import ./depots { Capacity }
 import ./drawing
+import ./overrides
 import ./postal_codes
 import ./samples { box, collection, feature }
 import ./trades { Trade }
@@ -19,12 +20,15 @@ pub data Office { shape: (Int, Int)?, capacity: Capacity? }
 
 pub data Home { id: Text, trade: Trade, code: Int?, x: Int, has_contract: Bool }
 
+pub data Request { trade: Trade, code: Int, depot: Int }
+
 pub data Company {
   offices: Map<Trade, List<Office>>,
   homes: List<Home>,
   borders: List<(Int, Int)>,
   max_transfers: Size,
   max_gap_size: Size? = none,
+  requests: List<Request> = [],
 }
 
 // One trade has most of the customers, so it has crowded codes and the others have empty ones.
@@ -69,6 +73,20 @@ pub fn company_with_gaps(seed: Int) -> Company {
   company
 }
 
+// This one has overrides, for any code and any depot, so that many can't be applied.
+pub fn company_with_overrides(seed: Int) -> Company {
+  var rng = random.new(u64(seed) + 2)
+  var company = if rng.below(2) == 0 { random_company(seed) } else { company_with_gaps(seed) }
+  for _ in 0..rng.below(12) {
+    (trade, code) = (Trade.all[rng.below(3)], rng.below(code_count))
+    if not company.requests.any(other => other.trade == trade and other.code == code) {
+      company.requests.push(Request { trade, code, depot: rng.below(depot_names.size) })
+    }
+  }
+
+  company
+}
+
 fn random_office(edit rng: random.Rng, depot: Int) -> Office {
   west = depot * 3 + rng.below(2)
   Office {
@@ -90,7 +108,7 @@ pub fn Home.contract_text(self) -> Str {
   if @has_contract { "yes" } else { "no" }
 }
 
-// Writes the four input files, and reads them as the program does.
+// Writes the input files, and reads them as the program does.
 pub fn Company.inputs(self) -> Inputs {
   var depot_rows = "depot,trade,capacity\n", shapes = List<Text>()
   for name in depot_names { depot_rows += "{name},,\n" }
@@ -112,6 +130,7 @@ pub fn Company.inputs(self) -> Inputs {
   }
 
   border_rows = @borders.map(((a, b)) => "{a},{b}\n").join("")
+  override_rows = @requests.map(row => "{row.trade},{row.code},{depot_names[row.depot]}\n").join("")
   known = depots.read(depot_rows)
   Inputs {
     drawing: drawing.read(collection(shapes), known),
@@ -120,5 +139,6 @@ pub fn Company.inputs(self) -> Inputs {
     depots: known,
     max_transfers: @max_transfers,
     max_gap_size: @max_gap_size,
+    overrides: overrides.read("trade,postal_code,depot\n{override_rows}", known),
   }
 }

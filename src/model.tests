@@ -15,6 +15,8 @@ pub type Model {
   max_transfers: Int,
   max_gap_size: Int?,
   owners: List<Int?> = [],
+  set_by_hand: List<Int> = [],
+  skipped: List<(Int, Text)> = [],
   gap_sizes: Map<Int, Int> = Map(),
   reasons: Map<Int, Text> = Map(),
   moves: List<Move> = [],
@@ -31,6 +33,10 @@ pub fn Model.new(company: Company, trade: Trade) -> Model {
   }
 
   model.owners = List.filled_by(code_count, code => model.award(code))
+  for request in company.requests {
+    if request.trade == trade { model.override(request.code, request.depot) }
+  }
+
   if company.max_gap_size is some(limit) { model.fill(limit) }
   model.repair()
   model
@@ -125,6 +131,21 @@ fn Model.has_room(self, taker: Int, pocket: [Int]) -> Bool {
   incoming == 0 or @load(taker) + incoming <= limit
 }
 
+fn Model.override(edit self, code: Int, depot: Int) {
+  if not @is_listed(code) {
+    @skipped.push((code, "the code isn't in the list of neighbors"))
+  } else if not @offers(depot) {
+    @skipped.push((code, "the depot doesn't offer the trade"))
+  } else if not @may_hold(depot, code) {
+    @skipped.push((code, "the code's customers all belong to another depot"))
+  } else {
+    @owners[code] = depot
+    @set_by_hand.push(code)
+  }
+}
+
+fn Model.is_fixed(self, pocket: [Int]) -> Bool { @set_by_hand.any(code => pocket.has(code)) }
+
 fn Model.empty_codes(self) -> List<Int> {
   codes_where(code => @is_listed(code) and @owners[code] is none)
 }
@@ -182,7 +203,7 @@ fn Model.repair(edit self) {
   loop {
     before = copy @owners
     for pocket in @pockets() {
-      if not @is_isolated(pocket[0]) { continue }
+      if not @is_isolated(pocket[0]) or @is_fixed(pocket) { continue }
       taker = @taker_of(pocket) else continue
       @moves.push(Move { pocket, giver: @owners[pocket[0]], taker })
       for code in pocket { @owners[code] = taker }
@@ -246,6 +267,7 @@ fn Model.pocket_text(self, pocket: [Int], depot: Int?) -> Text {
 }
 
 fn Model.obstacle(self, pocket: [Int]) -> Str {
+  if @is_fixed(pocket) { return "it has an overridden code" }
   if @touching(pocket).is_empty() { return "it touches no other depot's main territory" }
   if @allowed(pocket).is_empty() {
     return "it has a code whose customers all belong to one depot"
@@ -264,6 +286,7 @@ pub fn Model.pocket_rows(self) -> List<Text> {
 fn Model.basis(self, code: Int) -> Str {
   homes = @customers_in([code])
   served_count = homes.count(home => not @serving(home).is_empty())
+  if @set_by_hand.has(code) { return "override" }
   if @moves.any(move => move.pocket.has(code)) { return "pocket repair" }
   if @was_filled(code) { return "filled from neighbors" }
   if homes.is_empty() {
@@ -321,6 +344,10 @@ pub fn Model.depot_warnings(self) -> List<Text> {
       "{name_of(depot)} is over its capacity for {@trade}: {@load(depot)} of {limit}"
     some(_) => none
   })
+}
+
+pub fn Model.override_warnings(self) -> List<Text> {
+  @skipped.map(((code, reason)) => "the override of {code} for {@trade} is skipped: {reason}")
 }
 
 // These are the same for every trade.

@@ -1,9 +1,10 @@
 // Compares all that's written with a slow model, on small random companies.
-import ./companies { Company, company_with_gaps, random_company }
+import ./companies { Company, company_with_gaps, company_with_overrides, random_company }
 import ./conversion { Inputs }
 import ./customers
 import ./drawing
 import ./model { Model }
+import ./overrides
 import ./postal_codes
 import ./samples { box, collection, feature }
 import ./trades { Trade }
@@ -53,7 +54,9 @@ fn check_against_model(company: Company) -> List<Report> {
   }
 
   expect summary.warnings(conversions, inputs.neighbors)
-    == models.flat_map(each => each.depot_warnings()) + models[0].code_warnings()
+    == models.flat_map(each => each.depot_warnings())
+      + models.flat_map(each => each.override_warnings())
+      + models[0].code_warnings()
   check_overview(summary.overview(conversions), models)
   files
 }
@@ -120,18 +123,59 @@ test "with gaps filled, they match the model too" {
   expect company_counts.filter((_, count) => count < 100).is_empty()
 }
 
+// Each is part of a row or of a warning.
+const kinds_with_overrides: [Str] = [
+  ",override,",
+  ",it has an overridden code",
+  ",pocket repair,",
+  ",filled from neighbors,",
+  "skipped: the code isn't",
+  "skipped: the depot doesn't",
+  "skipped: the code's customers",
+]
+
+test "with overrides, they match the model too" {
+  set_time_limit(120s)
+  var company_counts = Map.of(kinds_with_overrides, kind => (copy kind, 0))
+  for seed in 0..1500 {
+    company = company_with_overrides(seed)
+    inputs = company.inputs()
+    texts = check_against_model(company).map(file => file.text)
+      + summary.warnings(convert_all(inputs), inputs.neighbors)
+    for kind in kinds_with_overrides {
+      if texts.any(text => text.contains(kind)) { company_counts.increment(kind) }
+    }
+  }
+
+  expect company_counts.filter((_, count) => count < 100).is_empty()
+}
+
+fn reports_for(company: Company, trade: Trade) -> List<Report> {
+  every_report([conversion.convert(company.inputs(), trade)])
+}
+
+test "the reports on a trade depend only on its own overrides that were applied" (seed: u32) {
+  company = company_with_overrides(seed)
+  trade = each(Trade.all)
+  skipped = conversion.convert(company.inputs(), trade).skipped
+  applied = company.requests.filter(row => row.trade == trade and not skipped.has("{row.code}"))
+  expect reports_for(company, trade) == reports_for(Company { ..company, requests: applied }, trade)
+}
+
 // This lets `stet test --for` go on past those companies.
 test "any other company matches the model" (seed: u32) {
   _ = check_against_model(random_company(seed))
   _ = check_against_model(company_with_gaps(seed))
+  _ = check_against_model(company_with_overrides(seed))
 }
 
 test "the order of the rows doesn't change the tables" (seed: u16) {
-  company = if each(false, true) { company_with_gaps(seed) } else { random_company(seed) }
+  company = each(random_company(seed), company_with_gaps(seed), company_with_overrides(seed))
   turned = Company {
     ..company,
     homes: company.homes.reversed(),
     borders: company.borders.reversed(),
+    requests: company.requests.reversed(),
   }
 
   expect convert_all(company.inputs()).map(assignment_table)
@@ -152,14 +196,16 @@ test "damaged input is refused or converted, without a panic" (position: u16, ne
     collection([feature("A", "heating", "[{box(0, 0, 4, 4)},{box(2, 2, 3, 3)}]")]),
     "customer,trade,postal_code,latitude,longitude,contract\nc,heating,1,1.5,1,yes\n",
     "postal_code,neighbor\n1,2\n",
+    "trade,postal_code,depot\nheating,2,A\n",
   ]
-  edit text = texts[each(0..4)]
+  edit text = texts[each(0..5)]
   text = damaged(text, position, new_byte)
   known = depots.read(texts[0]) catch _ { return }
   inputs = Inputs {
     drawing: drawing.read(texts[1], known),
     customers: customers.read(texts[2]),
     neighbors: postal_codes.read_neighbors(texts[3]),
+    overrides: overrides.read(texts[4], known),
     depots: known,
     max_transfers: 10,
   } catch _ {
