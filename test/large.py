@@ -2,10 +2,11 @@
 """Converts a nationwide company with the built program, $PROGRAM, and checks that its reports agree.
 
 There are 40,000 postal codes, and 100 depots with a wobbly shape of 1,000 corners for each trade.
-One customer in twenty has a mistyped code. It runs without --fill-gaps, and then with it.
+One customer in twenty has a mistyped code. It runs without --fill-gaps, then with it, and then
+with 30,000 overrides too.
 The first argument, if any, is the number of customer rows.
 """
-import collections, csv, json, math, os, random, subprocess, sys, time
+import collections, csv, json, math, os, random, re, subprocess, sys, time
 
 ROW_COUNT = int(sys.argv[1]) if len(sys.argv) > 1 else 300_000
 CAPACITY = ROW_COUNT // 280
@@ -65,7 +66,7 @@ mistyped = {code for _, _, code, *_ in customers} - real_codes
 
 
 def convert_and_check(*options):
-    """Returns the depot of each trade and code, and the loads."""
+    """Returns the depot of each trade and code, the loads and the warnings."""
     started = time.monotonic()
     ran = subprocess.run([os.environ["PROGRAM"], "--shapes", "shapes.geojson", "--depots", "depots.csv",
                           "--customers", "customers.csv", "--neighbors", "neighbors.csv", "--out", "out",
@@ -93,11 +94,11 @@ def convert_and_check(*options):
         key = row["depot"], row["trade"]
         assert int(row["after"]) == loads[key], row
         assert key not in takers or loads[key] <= int(row["capacity"]), row
-    return depot_of, loads
+    return depot_of, loads, ran.stderr
 
 
-unfilled, _ = convert_and_check()
-depot_of, loads = convert_and_check("--fill-gaps", str(len(real_codes)))
+unfilled, _, _ = convert_and_check()
+depot_of, loads, _ = convert_and_check("--fill-gaps", str(len(real_codes)))
 
 # The gaps are the codes that the first run left empty, and each now has a depot or a reason.
 gaps = {(row["trade"], row["postal_code"]): row for row in read_report("gaps")}
@@ -111,3 +112,21 @@ for (trade, code), row in gaps.items():
         assert (trade, code) in supported, row
         assert row["customers"] == "0" or loads[row["depot"], trade] <= CAPACITY, row
 assert any(row["depot"] and row["customers"] != "0" for row in gaps.values())
+
+# Each override names the depot of the code's own square, or that of a square nearby.
+requests = {}
+for trade in TRADES:
+    for at in random.sample(range(SIDE * SIDE), 10_000):
+        x, y = (min(max(part + random.randint(-3, 3), 0), SIDE - 1) for part in divmod(at, SIDE))
+        requests[trade, f"{at:05}"] = f"D{x // 20 * 10 + y // 20}"
+write_csv("overrides.csv", "trade postal_code depot", [[*key, depot] for key, depot in requests.items()])
+depot_of, _, warnings = convert_and_check("--fill-gaps", "100", "--overrides", "overrides.csv")
+
+# Each is applied or has a warning, and none uproots a code whose customers all have one depot.
+skipped = {(trade, code) for code, trade in re.findall(r"override of (\d+) for (\w+) is skipped", warnings)}
+applied = {(row["trade"], row["postal_code"]): row for row in read_report("codes") if row["basis"] == "override"}
+assert applied and skipped and applied.keys() == requests.keys() - skipped
+for (trade, code), row in applied.items():
+    assert depot_of[trade, code] == requests[trade, code], row
+    serving = [count.split()[0] for count in row["served_today"].split(" | ") if count]
+    assert len(serving) != 1 or serving == [row["depot"]] or (serving[0], trade) not in offered, row
