@@ -5,7 +5,7 @@ import ./customers { Customer }
 import ./depots { Depot, Depots }
 import ./drawing { Drawing, Placed }
 import ./gaps { Gaps }
-import ./overrides { Overrides, Skipped }
+import ./overrides { Overrides, Requests, Skipped }
 import ./plan { Plan }
 import ./pockets { Ruling }
 import ./postal_codes { Neighbors, PostalCode }
@@ -43,6 +43,12 @@ pub fn Conversion.was_filled(self, name: PostalCode) -> Bool {
 }
 
 pub fn convert(inputs: Inputs, trade: Trade) -> Conversion {
+  convert_with(inputs.overrides.in_trade(trade), inputs, trade)
+}
+
+// It reads no overrides but `requests`, so those of other trades can't matter. For the prover to
+// see that, it passes on only parts of `inputs`.
+fn convert_with(requests: Requests, inputs: Inputs, trade: Trade) -> Conversion {
   // The plan's rules are about this trade's real offers, and each code's real customers.
   claim result.plan.offers == inputs.depots.offers(trade)
   claim every name, code in result.plan.codes {
@@ -64,10 +70,20 @@ pub fn convert(inputs: Inputs, trade: Trade) -> Conversion {
     awards.is_award(voters_of(name, code, inputs, trade), result.plan.offers, code.depot)
   }
 
-  // Unless there are overrides, filling starts from those awards.
-  claim if inputs.overrides.in_trade(trade).is_empty() {
-    identical(result.adjusted, result.awarded)
+  // Then this trade's overrides are applied or skipped, and no other code is touched.
+  claim overrides.account_for(requests, result.skipped, result.awarded, result.adjusted)
+
+  // Only a rule that always holds can stop an override, and no filling or repair undoes one.
+  claim every name, depot in requests {
+    result.skipped.get(name) == plan.refusal_of(result.plan, name, depot)
   }
+
+  claim every name, depot in requests {
+    result.skipped.has(name) or result.plan.depot_of(name) == depot
+  }
+
+  // Unless there are overrides, filling starts from those awards.
+  claim if requests.is_empty() { identical(result.adjusted, result.awarded) }
 
   // Unless gaps are filled, the repairs start from there too.
   claim if inputs.max_gap_size is none {
@@ -100,9 +116,9 @@ pub fn convert(inputs: Inputs, trade: Trade) -> Conversion {
     .filter(customer => customer.trade == trade)
     .map(customer => inputs.drawing.place(customer, trade))
   var draft = Plan(placed, inputs.neighbors.codes(), inputs.depots.offers(trade))
-  award_empty_codes(edit draft, inputs, trade)
+  award_empty_codes(edit draft, inputs.customers, inputs.drawing, trade)
   awarded: ProofOnly<Plan> = proof_only(draft)
-  skipped = overrides.apply(edit draft, inputs.overrides.in_trade(trade))
+  skipped = overrides.apply(edit draft, requests)
   adjusted: ProofOnly<Plan> = proof_only(draft)
   var found: Gaps? = none
   if inputs.max_gap_size is some(limit) { found = gaps.fill(edit draft, inputs.neighbors, limit) }
@@ -188,6 +204,17 @@ pub proof fn fills_or_explains(inputs: Inputs, trade: Trade, name: PostalCode) {
   prove (converted.plan.depot_of(name) is none) == (converted.filled.depot_of(name) is none)
 }
 
+// Whatever the overrides in the other trades are, this one comes out the same.
+pub proof fn ignores_other_trades(inputs: Inputs, others: Overrides, trade: Trade) {
+  require identical(others.in_trade(trade), inputs.overrides.in_trade(trade))
+
+  claim if convert(inputs, trade) returns first {
+    if convert(Inputs { ..inputs, overrides: others }, trade) returns second {
+      identical(first, second)
+    }
+  }
+}
+
 // How many customers in these codes the list of changes calls transferred.
 spec fn transferred_in(names: [PostalCode], all: [Placed], after: Plan) -> Int {
   all.count(placed => {
@@ -231,7 +258,7 @@ spec fn landmarks_of(name: PostalCode, all: [Customer], drawn: Drawing, trade: T
 // A code with no customers in this trade would be a hole in a drawn territory, and could cut it in
 // two. The codes' outlines aren't given, but customers in other trades show where such a code lies,
 // so it's awarded by which of this trade's shapes they're in.
-fn award_empty_codes(edit draft: Plan, inputs: Inputs, trade: Trade) {
+fn award_empty_codes(edit draft: Plan, all: [Customer], drawn: Drawing, trade: Trade) {
   proved require every _, code in draft.codes {
     not code.customers.is_empty() or code.depot is none
   }
@@ -241,17 +268,13 @@ fn award_empty_codes(edit draft: Plan, inputs: Inputs, trade: Trade) {
   // An empty code goes by its landmarks, and no other code is touched.
   claim every name, code in (old draft).codes {
     if code.customers.is_empty() {
-      awards.is_award(
-        landmarks_of(name, inputs.customers, inputs.drawing, trade),
-        draft.offers,
-        draft.depot_of(name),
-      )
+      awards.is_award(landmarks_of(name, all, drawn, trade), draft.offers, draft.depot_of(name))
     } else {
       draft.depot_of(name) == code.depot
     }
   }
 
-  landmarks = find_landmarks(draft, inputs, trade)
+  landmarks = find_landmarks(draft, all, drawn, trade)
   for name, others in landmarks {
     invariant plan.is_safe_change(old draft, draft)
     invariant every other: PostalCode {
@@ -268,33 +291,37 @@ fn award_empty_codes(edit draft: Plan, inputs: Inputs, trade: Trade) {
   }
 }
 
-fn find_landmarks(draft: Plan, inputs: Inputs, trade: Trade) -> Map<PostalCode, List<Placed>> {
+fn find_landmarks(
+  draft: Plan,
+  all: [Customer],
+  drawn: Drawing,
+  trade: Trade,
+) -> Map<PostalCode, List<Placed>> {
   claim every name, _ in result {
     draft.codes.get(name) is some(code) and code.customers.is_empty()
   }
 
   claim every name, code in draft.codes {
     if code.customers.is_empty() {
-      (result.get(name) else []) == landmarks_of(name, inputs.customers, inputs.drawing, trade)
+      (result.get(name) else []) == landmarks_of(name, all, drawn, trade)
     }
   }
 
   var landmarks = Map<PostalCode, List<Placed>>()
-  for at, customer in inputs.customers {
+  for at, customer in all {
     invariant every name, _ in landmarks {
       draft.codes.get(name) is some(code) and code.customers.is_empty()
     }
 
     invariant every name, code in draft.codes {
       if code.customers.is_empty() {
-        (landmarks.get(name) else [])
-          == landmarks_of(name, inputs.customers[..at], inputs.drawing, trade)
+        (landmarks.get(name) else []) == landmarks_of(name, all[..at], drawn, trade)
       }
     }
 
     name = customer.code else continue
     if draft.codes.get(name) is some(code) and code.customers.is_empty() {
-      landmarks.get_or_insert(name, []).push(inputs.drawing.place(customer, trade))
+      landmarks.get_or_insert(name, []).push(drawn.place(customer, trade))
     }
   }
 

@@ -33,12 +33,46 @@ fn Overrides.add(edit self, row: sheet.Row, known: Depots) {
   requests[code] = depot
 }
 
+// A code that has no request is left alone, and so is one whose request is skipped with its reason.
+// Any other is fixed with the depot that was asked for.
+spec fn is_settled(
+  name: PostalCode,
+  asked: Depot?,
+  skipped: Skipped,
+  before: Plan,
+  after: Plan,
+) -> Bool {
+  is_untouched = not after.overridden.has(name) and after.depot_of(name) == before.depot_of(name)
+  depot = asked else return is_untouched and not skipped.has(name)
+  skipped.get(name) == plan.refusal_of(before, name, depot)
+    and if skipped.has(name) { is_untouched } else { after.overridden.get(name) == depot }
+}
+
+pub spec fn account_for(requests: Requests, skipped: Skipped, before: Plan, after: Plan) -> Bool {
+  plan.has_same_facts(before, after)
+    and every name: PostalCode { is_settled(name, requests.get(name), skipped, before, after) }
+}
+
 // Gives each code to the depot that's asked for it, unless a rule that always holds forbids that.
 pub fn apply(edit current: Plan, requests: Requests) -> Skipped {
   proved require current.overridden.is_empty()
+  claim account_for(requests, result, old current, current)
+  claim if requests.is_empty() { identical(current, old current) }
 
   var skipped = Skipped()
   for name, depot in requests {
+    invariant plan.has_same_facts(old current, current)
+    invariant if requests.is_empty() { identical(current, old current) }
+    invariant every other: PostalCode {
+      is_settled(
+        other,
+        if _rest.has(other) { none } else { requests.get(other) },
+        skipped,
+        old current,
+        current,
+      )
+    }
+
     if current.override(name, depot) is some(refusal) { skipped[name] = refusal }
   }
 

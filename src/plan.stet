@@ -238,9 +238,25 @@ pub table Refusal | text: Str {
   one_depot       | "the code's customers all belong to another depot"
 }
 
+// The first reason that applies, or none if the depot may have the code.
+pub spec fn refusal_of(plan: Plan, name: PostalCode, depot: Depot) -> Refusal? {
+  code = plan.codes.get(name) else return :not_listed
+  if not plan.offers.has(depot) { return :not_offered }
+  if awards.is_lawful(code.customers, plan.offers, depot) { none } else { :one_depot }
+}
+
 // Gives the code to the depot for good, whatever its capacity, or says why not and changes nothing.
 pub fn Plan.override(edit self, name: PostalCode, depot: Depot) -> Refusal? {
   proved require not @overridden.has(name)
+  claim result == refusal_of(old self, name, depot) and has_same_facts(old self, self)
+  claim every other: PostalCode {
+    if other == name and result is none {
+      @overridden.get(other) == depot
+    } else {
+      @overridden.get(other) == (old @overridden).get(other)
+        and @depot_of(other) == (old self).depot_of(other)
+    }
+  }
 
   if not @codes.has(name) { return :not_listed }
   if not @offers.has(depot) { return :not_offered }

@@ -3,7 +3,9 @@ import unicode
 import ./changes { Outcome }
 import ./conversion { Conversion }
 import ./depots { Capacity, Depot }
+import ./plan { Refusal }
 import ./postal_codes { Neighbors, PostalCode }
+import ./trades { Trade }
 
 // A depot's customers in one trade. A customer in an overlap counts in each of their depots'
 // `today`. `capacity` is none if the depot has a shape for the trade but doesn't offer it.
@@ -88,6 +90,12 @@ fn count_outcome(converted: Conversion, outcome: Outcome) -> Size {
 
 // Things that don't stop the conversion, but that someone should look at before it's imported.
 pub fn warnings(conversions: [Conversion], neighbors: Neighbors) -> List<Text> {
+  claim every converted in conversions {
+    every code, refusal in converted.skipped {
+      result.has(describe_skip(converted.trade, code, refusal))
+    }
+  }
+
   var found = List<Text>()
   for converted in conversions {
     for balance in balances(converted) {
@@ -103,7 +111,7 @@ pub fn warnings(conversions: [Conversion], neighbors: Neighbors) -> List<Text> {
 
   for converted in conversions {
     for code, refusal in converted.skipped {
-      found.push("the override of {code} for {converted.trade} is skipped: {refusal.text}")
+      found.push(describe_skip(converted.trade, code, refusal))
     }
   }
 
@@ -118,4 +126,8 @@ pub fn warnings(conversions: [Conversion], neighbors: Neighbors) -> List<Text> {
   for code in unlisted.keys().sorted() { found.push("{code} isn't in the list of neighbors") }
 
   found
+}
+
+fn describe_skip(trade: Trade, code: PostalCode, refusal: Refusal) -> Text {
+  "the override of {code} for {trade} is skipped: {refusal.text}"
 }
