@@ -14,6 +14,7 @@ plumbing, heating and electrical work. It lists every customer who changes hands
 | `--depots` | `depot,trade,capacity`, with a row for each trade that a depot offers. The capacity is a number of customers, or blank for no limit. A depot that's closing has one row, with the other two cells blank, as in `Old,,`. |
 | `--customers` | `customer,trade,postal_code,latitude,longitude,contract`, with a row for each trade that a customer uses. `contract` is yes or no. The postal code may be blank. |
 | `--neighbors` | `postal_code,neighbor`, with a row for each pair of codes that touch, in either order. A code that touches nothing is listed with a blank neighbor, as in `02554,`. |
+| `--overrides` | Optional: `trade,postal_code,depot`, with a row for each code whose depot is set by hand in a trade. A blank cell, an unknown trade or depot, or a code that's listed twice for one trade is a mistake. Keep it outside the `--out` folder. |
 
 The list of neighbors is also the list of real codes: a code is real if it's in either column. Any
 other gets a warning, and no row in the assignment tables, codes.csv or pockets.csv. Its customers
@@ -24,17 +25,21 @@ will have no depot, and those under contract are exceptions.
 2. Each code goes to the depot that serves most of its customers, of those that offer the trade. A
    tie goes to the one with more customers under contract, and then to the first by name. A code
    with no customers in this trade goes by where its customers in other trades are.
-3. With `--fill-gaps N`, gaps of at most N codes are filled. A gap is a connected group of real
-   codes that step 2 left with no depot. It fills from its edges, in rounds, and each code goes to
-   the depot that touches it most, of those with room. With N of 0, the gaps are only listed.
-4. A depot's main territory is its connected group of codes with the most customers, and any other
+3. With `--overrides`, each row gives its code to its depot, in place of the award. A row is skipped
+   with a warning if its code isn't real, its depot doesn't offer the trade, or it would take a code
+   from the depot that all of its customers belong to.
+4. With `--fill-gaps N`, gaps of at most N codes are filled. A gap is a connected group of real
+   codes that steps 2 and 3 left with no depot. It fills from its edges, in rounds, and each code
+   goes to the depot that touches it most, of those with room. With N of 0, gaps are only listed.
+5. A depot's main territory is its connected group of codes with the most customers, and any other
    group is a pocket. A pocket moves whole to a depot whose main territory it touches and that has
    room, unless that would take away a code whose customers all belong to one depot, or leave more
    than 10 of the pocket's customers `transferred`: served today, but not by that depot.
-   `--max-transfers N` sets another limit, a whole number from 0 up.
+   `--max-transfers N` sets another limit, a whole number from 0 up. A pocket that has an
+   overridden code stays whole.
 
-Capacity only applies to steps 3 and 4, and the limit on transfers only to step 4. A depot that the
-counts overload gets a warning. NOTES.md has the finer rules.
+Capacity only applies to steps 4 and 5, and the limit on transfers only to step 5. A depot that the
+counts or the overrides overload gets a warning. NOTES.md has the finer rules.
 
 ## What it writes
 It prints an overview, and replaces the `--out` folder in one step. It refuses a folder that holds
@@ -58,16 +63,21 @@ they were saved but the overview couldn't be printed, it exits with 101, or 141 
 These are proved of each trade's conversion, for any inputs once they've been read:
 - Every customer in the trade takes part, and is served today by just the depots whose shapes for
   that trade cover them, by the winding rule and with edges and holes.
-- Before any filling or repair, each real code has the depot that step 2 gives it, including ties and
-  codes with no customers. It has none only if no depot that offers the trade serves anyone who's
-  counted.
+- Before any override, filling or repair, each real code has the depot that step 2 gives it,
+  including ties and codes with no customers. It has none only if no depot that offers the trade
+  serves anyone who's counted.
+- An override is skipped if and only if one of step 3's reasons applies, and then the first of them is
+  recorded and the list of warnings has an entry for it. Any other override's code ends up with its
+  depot. Step 3 changes no other code.
+- An override in one trade changes nothing in another trade's conversion.
 - Filling gives a depot only to a code that had none, in a gap of at most N codes. That depot holds
-  a code touching it, and a chain of the depot's codes joins it to one that was awarded in step 2.
+  a code touching it, and a chain of the depot's codes joins it to one that it got in step 2 or 3.
   Without `--fill-gaps`, nothing is filled.
 - Filling never takes a depot over its capacity, or further over it.
-- With `--fill-gaps`, the gaps have just the real codes that step 2 left empty, each with its gap's
-  size. A code ends up with no depot if and only if it has a reason, which is the first that's true
-  when filling ends. So in a gap of at most N codes, none is left beside a depot that then has room.
+- With `--fill-gaps`, the gaps have just the real codes that steps 2 and 3 left empty, each with its
+  gap's size. A code ends up with no depot if and only if it has a reason, which is the first that's
+  true when filling ends. So in a gap of at most N codes, none is left beside a depot that then has
+  room.
 - A code has at most one depot for a trade, and that depot offers the trade. A code that isn't in
   the list of neighbors has none.
 - If a real code's served customers all belong to a depot that offers the trade, it ends up with a
@@ -75,13 +85,13 @@ These are proved of each trade's conversion, for any inputs once they've been re
 - A customer who has a real code, and is served by a depot that offers the trade, is never lost.
 - Each pocket that's listed is a whole connected group of one depot's codes, and its codes end up
   where the list says. Its depot keeps another group with at least as many customers. Every code
-  that's in no moved pocket keeps the depot that step 2 or 3 gave it.
+  that's in no moved pocket keeps the depot that step 2, 3 or 4 gave it.
 - A pocket only moves to another depot whose codes it touches. If it has customers, that depot ends
   up within its capacity. Repairs never take any depot over its capacity, or further over it.
 - No pocket that moves has more transferred customers than the limit.
 - No pocket is missed: apart from the pockets that are listed as left, each depot's codes end up
-  connected. A pocket is left only if no depot whose main territory it touches may take it whole, is
-  within the limit on transfers and has room.
+  connected. A pocket is left only if it has an overridden code, or no depot whose main territory it
+  touches may take it whole, is within the limit on transfers and has room.
 - Every customer under contract has a depot through a real code or is an exception, and nobody else
   is an exception.
 - A customer is left out of the changes only if one depot serves them today and keeps them, and is
@@ -93,8 +103,9 @@ tested, and a file that's put there between the checks and the save isn't notice
 
 The proofs start after the files are read and stop before the rows are written, and they say nothing
 of a run that panics or never ends. These are only tested:
-- **Reading the four files,** and so each depot's offers, the shapes' corners, which codes are real,
+- **Reading the files,** and so each depot's offers, the shapes' corners, which codes are real,
   which touch and which spellings are one code, on examples and on disguised and damaged input.
+  The overrides, and which trade each is for, are tested on examples and on damaged input.
 - **Reading `--fill-gaps` and `--max-transfers`,** and the latter's default of 10.
 - **Which depot gets a gap's code** if several could, and the order in which those codes are tried.
 - **Which neighbor gets a pocket** if several could, the order in which pockets are tried, and the
@@ -102,9 +113,10 @@ of a run that panics or never ends. These are only tested:
 - **The alphabetical order** that breaks a tie, since the claims take it from the code.
 - **The text of the reports,** with the causes in exceptions.csv and all of codes.csv and loads.csv,
   and the overview and the warnings. All of that, and so the choice of moves too, is compared with a
-  separate slow model, for all three trades of 1,500 random companies, and of 1,500 more with
-  `--fill-gaps`.
+  separate slow model, for all three trades of 1,500 random companies, of 1,500 more with
+  `--fill-gaps`, and of 1,500 more with `--overrides`.
+- **Printing the warnings,** including those for skipped overrides.
 - **Saving,** under crashes, disk failures and simultaneous runs.
 
 Two million customer rows in 40,000 codes took 12 seconds and 1.2 GB. Filling added under half a
-second, even when nearly every code was in a gap.
+second, even when nearly every code was in a gap, and 120,000 overrides added nothing measurable.
