@@ -38,6 +38,9 @@ will have no depot, and those under contract are exceptions.
    `--max-transfers N` sets another limit, a whole number from 0 up. A pocket that has an
    overridden code stays whole.
 
+In steps 3 and 5, a code's customers all belong to a depot if it offers the trade and serves every
+one of them who's in any shape. So one served customer can be enough to keep a code with its depot.
+
 Capacity only applies to steps 4 and 5, and the limit on transfers only to step 5. A depot that the
 counts or the overrides overload gets a warning. NOTES.md has the finer rules.
 
@@ -60,52 +63,64 @@ mistake in an input, 2 for a wrong option or path, and 3 if the reports couldn't
 they were saved but the overview couldn't be printed, it exits with 101, or 141 for a closed pipe.
 
 ## What's proved, and what's tested
-These are proved of each trade's conversion, for any inputs once they've been read:
-- Every customer in the trade takes part, and is served today by just the depots whose shapes for
-  that trade cover them, by the winding rule and with edges and holes.
-- Before any override, filling or repair, each real code has the depot that step 2 gives it,
-  including ties and codes with no customers. It has none only if no depot that offers the trade
-  serves anyone who's counted.
-- An override is skipped if and only if one of step 3's reasons applies, and then the first of them is
-  recorded and the list of warnings has an entry for it. Any other override's code ends up with its
-  depot. Step 3 changes no other code.
-- An override in one trade changes nothing in another trade's conversion.
-- Filling gives a depot only to a code that had none, in a gap of at most N codes. That depot holds
-  a code touching it, and a chain of the depot's codes joins it to one that it got in step 2 or 3.
-  Without `--fill-gaps`, nothing is filled.
-- Filling never takes a depot over its capacity, or further over it.
-- With `--fill-gaps`, the gaps have just the real codes that steps 2 and 3 left empty, each with its
-  gap's size. A code ends up with no depot if and only if it has a reason, which is the first that's
-  true when filling ends. So in a gap of at most N codes, none is left beside a depot that then has
-  room.
+These are proved of each trade's conversion, for any inputs once they've been read.
+
+Customers:
+- Every customer in the trade takes part. They're served today by just the depots whose shapes for
+  that trade cover them, counting edges and leaving out holes.
+- Every customer under contract has a depot through a real code or is an exception, and nobody else
+  is an exception.
+- A customer who has a real code, and is served by a depot that offers the trade, is never lost.
+- Every customer is in the list of changes, unless just one depot serves them today and keeps them.
+  Each is called gained, lost, transferred, settled or outside as the table above says.
+
+Codes:
 - A code has at most one depot for a trade, and that depot offers the trade. A code that isn't in
   the list of neighbors has none.
+- Each real code starts with the depot that step 2 gives it, including ties and codes with no
+  customers. It starts with none only if no depot that offers the trade serves anyone who's counted.
 - If a real code's served customers all belong to a depot that offers the trade, it ends up with a
   depot that they all belong to, so none of them is transferred.
-- A customer who has a real code, and is served by a depot that offers the trade, is never lost.
+
+Overrides, once the trade has been handed its own:
+- An override's code ends up with its depot, unless one of step 3's reasons applies. Then the
+  override is skipped, and the list of warnings has an entry for it, with the first such reason.
+- Step 3 changes no other code, though the filling and repairs that follow may then go differently.
+- No other trade's overrides change anything in the conversion.
+
+Gaps, as they stand when filling ends and before any repair:
+- Filling gives a depot only to a code that had none, in a gap of at most N codes. Without
+  `--fill-gaps`, nothing is filled.
+- A filled code is joined, through its depot's own codes, to one that the depot got in step 2 or 3.
+- Filling never takes a depot over its capacity, or further over it.
+- With `--fill-gaps`, the list of gaps has just the real codes that steps 2 and 3 left empty, each
+  with its gap's size. Those that stay empty, and only those, have a reason: the first that's true.
+- In a gap of at most N codes, no code is left empty beside a depot that has room for it. If a
+  repair frees room afterward, the code still stays empty.
+
+Pockets:
 - Each pocket that's listed is a whole connected group of one depot's codes, and its codes end up
-  where the list says. Its depot keeps another group with at least as many customers. Every code
-  that's in no moved pocket keeps the depot that step 2, 3 or 4 gave it.
+  where the list says. Its depot keeps another group with at least as many customers.
+- The repairs change no code outside the pockets that are listed as moved.
 - A pocket only moves to another depot whose codes it touches. If it has customers, that depot ends
   up within its capacity. Repairs never take any depot over its capacity, or further over it.
 - No pocket that moves has more transferred customers than the limit.
 - No pocket is missed: apart from the pockets that are listed as left, each depot's codes end up
-  connected. A pocket is left only if it has an overridden code, or no depot whose main territory it
-  touches may take it whole, is within the limit on transfers and has room.
-- Every customer under contract has a depot through a real code or is an exception, and nobody else
-  is an exception.
-- A customer is left out of the changes only if one depot serves them today and keeps them, and is
-  called gained, lost, transferred, settled or outside as the table above says.
+  connected.
+- A pocket is left only if it has an overridden code, or no neighbor can take it. A neighbor can if
+  its main territory touches the pocket and the move meets the rest of step 5's conditions.
 
 It's also proved that a run writes files only by saving the reports to `--out`, at most once, and
 only after its checks found no input and nothing but reports there. What those checks see is only
 tested, and a file that's put there between the checks and the save isn't noticed.
 
 The proofs start after the files are read and stop before the rows are written, and they say nothing
-of a run that panics or never ends. These are only tested:
+of a run that panics or never ends. So they don't cover a customer or an override that's never read:
+two stray quotes in a column of notes can hide rows, and if an option is given twice, only its last
+file is read. Neither gets a warning. These are only tested:
 - **Reading the files,** and so each depot's offers, the shapes' corners, which codes are real,
   which touch and which spellings are one code, on examples and on disguised and damaged input.
-  The overrides, and which trade each is for, are tested on examples and on damaged input.
+- **Reading the overrides, and handing each trade its own,** on examples and on damaged input.
 - **Reading `--fill-gaps` and `--max-transfers`,** and the latter's default of 10.
 - **Which depot gets a gap's code** if several could, and the order in which those codes are tried.
 - **Which neighbor gets a pocket** if several could, the order in which pockets are tried, and the
