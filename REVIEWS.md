@@ -1,5 +1,72 @@
 # Reviews
 
+## 2027-01-09, a second look
+**I found one bug,** in saving. I found none in the tables or the lists.
+
+### Bug: a run drops the access list of `--out`, and opens the reports to people who were shut out
+**Input.** On Linux, keep the folder private but for one colleague, user 1234, and run again:
+
+    run() {
+      tmp/main --shapes example/shapes.geojson --depots example/depots.csv \
+        --customers example/customers.csv --neighbors example/neighbors.csv --out tmp/private
+    }
+    run
+    chmod 700 tmp/private
+    setfacl -m u:1234:rx tmp/private   # user::rwx user:1234:r-x group::--- mask::r-x other::---
+    run
+
+**The right answer.** The folder's group still can't get in, or else the run refuses and changes
+nothing. NOTES.md says of the reports, "to keep them private, restrict the folder", and they name
+customers, with their postal codes and contracts.
+
+**What it did.** It exited with 0, and said nothing of access. The folder is now a plain 750 with no
+access list, and the reports are 644. So the whole group may read them, and user 1234 is no longer
+let in by name. Two other ways to restrict the folder are undone too:
+- A folder of mode 755 that shuts out one user (`u:1234:---`) comes back as a plain 755.
+- If the parent's default list lets user 1234 in, and the folder's own lists were removed and its
+  mode set to 750, the run gives that user `r-x` again.
+
+A plain mode of 700, 710 or 750 is kept. I had no `setfacl`, so I set and read the lists as the
+attributes `system.posix_acl_access` and `system.posix_acl_default`, on ext4. Who may read follows
+from those and the modes: I didn't try it as another user.
+
+### What I tried, on the built program
+- `--out` with about 20 sets of modes, groups and access lists, about 30 odd paths, and strangers'
+  files with hidden or non-UTF-8 names. No stranger's file was lost.
+- Kills at 17 points from the start of the save on, each followed by another run, and a limit on
+  file size. The folder always had a full set of reports, and the next run cleared what was left.
+- 1,000 random companies with scribbled shapes, each written twice: rows shuffled, pairs turned
+  around or repeated, and shapes reversed or repeated. The reports, overviews and warnings agreed,
+  apart from the order of their lines.
+- About 50 more odd inputs: ties between names such as Łódź and Ærø, what map editors export,
+  other layouts of the neighbors, line endings, capacities and formulas.
+- Ten large companies of 300,000 rows, as with 2,000 depots, 490,000 codes, 1,000 holes in a shape,
+  or one code that touches 40,000. The slowest had shapes of 50,000 corners, and took 16 s.
+
+### For the owner to decide, worst first
+These are in addition to the nine in the review below. In 1 to 4 the run exits with 0 and no warning.
+
+1. **A territory that's drawn as a circle is skipped.** GeoJSON has no circles, so some map editors
+   save a `Point` with a `radius` property. That's taken for a pin, even with a `depot` and a
+   `trade`. With B's circle inside A's shape, the code in the circle went to A, changes.csv was
+   empty, and loads.csv said that B has no customers today. Should such a pin be refused, as a line
+   is? Should a depot that offers a trade and has no shape for it get a warning?
+2. **Only one neighbor in a row is read.** With the header `postal_code,neighbor,neighbor2` and the
+   rows `01,02,03` and `02,03,`, the border between `01` and `03` is lost, since other columns are
+   ignored. A's code `03` then looked like a pocket, and went to B. A list in one cell, as in
+   `01,"02, 03"`, makes a code `02, 03`, which `--fill-gaps` puts in the assignment table.
+3. **A customer can count twice.** Ids are compared exactly, unlike codes and depots. `Ann` and
+   `ANN` are two customers, and so are two ids that differ by an invisible character. A repeated row
+   of that kind turned a code from B to A, where an exact repeat is refused.
+4. **A skipped override leaves no trace in the reports or the overview.** Its warning goes only to
+   standard error, and if that can't be written (`2>/dev/full`), the run still succeeds. The ticket
+   asks that every row be applied or have a warning. Should the skipped rows be saved too?
+5. **A folder that's shared with a team is refused.** After `chgrp TEAM out; chmod 750 out`, its
+   owner's run exits with 3 and just "access is denied". Nothing is lost, and it works if the parent
+   gives new folders that group. With a umask of 022, a folder of mode 2770 comes back as 750.
+6. **An input given as `<(command)` is refused,** with exit 2 and "access is denied", as is a path
+   such as `out/../out2` while `out` doesn't exist. A named pipe works.
+
 ## 2027-01-09, after `--overrides`
 **I found no bug.** Some cases below could hurt a user, and are for the owner to decide.
 
