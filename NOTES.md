@@ -1,10 +1,5 @@
 # Notes
 
-## Open questions about the spec
-- **May an override take a code whose customers all belong to one depot?** SPEC.md says that such a
-  code stays with that depot, and the ticket for `--overrides` sets aside only capacity and the limit
-  on transfers. So rule 3 wins, and the row is skipped with a warning.
-
 ## Rules that must always hold
 1. A postal code has at most one depot for each trade.
 2. A depot never gets a code for a trade that it doesn't offer.
