@@ -1057,3 +1057,62 @@ test "two runs at once don't mix their reports" with scenarios {
     ])
   })
 }
+
+// Checks that a run stops with this message, and that it saves nothing, with or without an earlier
+// run's reports in the folder. `spoil` changes the inputs.
+fn expect_refused(options: Str, exit_code: Int, message: Str, spoil: fn()) {
+  if each(false, true) { expect run_command(command).exit_code == 0 }
+  before = read_reports()
+  spoil()
+  ran = run_command("{command}{options}")
+  expect ran == CommandResult { exit_code, stderr: "postalize: {message}\n" }
+  expect read_reports() == before
+}
+
+const hidden_row =
+  "this row spans lines and may hide another, so look for a stray \" such as a ditto mark"
+
+fn write_noted_customers(rows: Str) {
+  write_file("customers", "customer,trade,postal_code,latitude,longitude,contract,note\n{rows}")
+}
+
+test "ditto marks can't hide a customer" with scenarios {
+  with_tool(() => {
+    write_disputed_code()
+    expect_refused("", 1, "customers: line 3: {hidden_row}", () => {
+      write_noted_customers(
+        "a,plumbing,01,1,1,yes,side door\nb,plumbing,01,1,1,yes,\"\nc,plumbing,99,1,1,yes,\"\n"
+      )
+    })
+  })
+}
+
+test "ditto marks can't hide an override" with scenarios {
+  with_tool(() => {
+    write_disputed_code()
+    expect_refused(" --overrides overrides", 1, "overrides: line 2: {hidden_row}", () => {
+      write_file("overrides", "trade;note;postal_code;depot\nplumbing;\";03;A\nplumbing;\";04;B\n")
+    })
+  })
+}
+
+test "a note may span lines, with one separator fewer than the header" with scenarios {
+  with_tool(() => {
+    write_plumbers([], "01,\n")
+    write_noted_customers(
+      "c1,plumbing,01,1,1,yes,\"Gate, yard, shed,\nthen left, up, in\"\nc2,plumbing,99,1,1,yes,\n"
+    )
+    ran = run_command(command)
+    expect ran.exit_code == 0
+    expect ran.stderr == "postalize: warning: 99 isn't in the list of neighbors\n"
+    expect report_lines("plumbing.csv")[1..] == ["01,A"]
+    expect report_lines("exceptions.csv")[1..]
+      == ["plumbing,c2,99,A,postal code isn't in the list of neighbors"]
+    expect figures_in(ran.stdout) == [
+      "codes assigned 1 0 0",
+      "customers kept 1 0 0",
+      "customers lost 1 0 0",
+      "contract exceptions 1 0 0",
+    ]
+  })
+}
