@@ -19,6 +19,8 @@
 13. A code whose override was applied ends up with that depot.
 14. In a run that succeeds, every override is applied or has a warning.
 15. An override in one trade changes nothing in another.
+16. No full row of an input is swallowed by another row's cell in a run that succeeds.
+17. A refused run leaves the earlier reports as they were.
 
 ## Other rules
 - Where shapes overlap, every depot whose shape covers a customer serves them, and the customer
@@ -97,5 +99,6 @@
 - A run without `--fill-gaps` removes an earlier run's gaps.csv, which it knows by its header.
 - `--out` can't be a link, `.` or another user's folder. New reports don't keep the old files'
   permissions, so to keep them private, restrict the folder.
-- A quoted cell may span lines, so two stray quotes in a column of notes can hide the rows between.
+- A row spans lines if a cell holds a line feed or a carriage return. Even a blank row is refused if
+  it then holds too many separators, as it can where they're tabs.
 - If two runs save to one folder at once, either may stop with exit code 3, saying that it's busy.

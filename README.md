@@ -20,6 +20,15 @@ The list of neighbors is also the list of real codes: a code is real if it's in 
 other gets a warning, and no row in the assignment tables, codes.csv or pockets.csv. Its customers
 will have no depot, and those under contract are exceptions.
 
+### Slips that it refuses, and those that it can't see
+**Stray quotes.** A quoted cell may span lines, so two ditto marks (`"`) can swallow a row. In every
+CSV file, a row is refused, even the header, if it spans lines and its cells together hold the file's
+separator at least as many times as it appears between the header's cells.
+- That can refuse a true note, such as one of two lines with six commas in a file of seven columns.
+  Put it on one line, or take out some commas.
+- It can miss a row that's short of cells, or that a short row runs into. It can also miss the only
+  row of a file, if a stray quote joins it to the header and makes the header wider.
+
 ## What it does, for each trade
 1. A customer is served today by every depot whose shape covers them.
 2. Each code goes to the depot that serves most of its customers, of those that offer the trade. A
@@ -116,10 +125,10 @@ tested, and a file that's put there between the checks and the save isn't notice
 
 The proofs start after the files are read and stop before the rows are written, and they say nothing
 of a run that panics or never ends. So they don't cover a customer or an override that's never read:
-two stray quotes in a column of notes can hide rows, and if an option is given twice, only its last
-file is read. Neither gets a warning. These are only tested:
+if an option is given twice, only its last file is read, with no warning. These are only tested:
 - **Reading the files,** and so each depot's offers, the shapes' corners, which codes are real,
   which touch and which spellings are one code, on examples and on disguised and damaged input.
+- **That no row is swallowed,** on 5,000 random tables with stray quotes.
 - **Reading the overrides, and handing each trade its own,** on examples and on damaged input.
 - **Reading `--fill-gaps` and `--max-transfers`,** and the latter's default of 10.
 - **Which depot gets a gap's code** if several could, and the order in which those codes are tried.

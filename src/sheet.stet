@@ -7,11 +7,12 @@ const separators: [csv.Separator] = [',', ';', '\t', '|']
 // Something in an input file that its author has to mend. The message says where it is.
 pub data Mistake { message: Text }
 
-pub type Row { reader: csv.Reader, names: List<Text> }
+pub type Row { reader: csv.Reader, separator: csv.Separator, names: List<Text> }
 
 // Calls `handle` for each row below the header, apart from those whose cells are all blank.
 pub fn each_row(text: Str, columns: [Str], handle: fn(Row) fails Mistake) fails Mistake {
-  var row = open(text, find_separator(text, columns)) catch e { fail Mistake { message: "{e}" } }
+  var row = open(text, find_separator(text, columns))
+  _ = row.next()  // The header can hide a row too.
   for column in columns {
     match row.names.count(name => name == column) {
       0 => fail Mistake { message: "the first row has no column called {column}" }
@@ -20,7 +21,7 @@ pub fn each_row(text: Str, columns: [Str], handle: fn(Row) fails Mistake) fails 
     }
   }
 
-  while row.next() catch e { fail Mistake { message: "{e}" } } { handle(row) }
+  while row.next() { handle(row) }
 }
 
 // Returns the separator that gives the header these columns. If none does, the file is refused, and
@@ -34,30 +35,46 @@ fn find_separator(text: Str, columns: [Str]) -> csv.Separator {
   csv.guess_separator(text)
 }
 
+// Looks ahead for the names of the columns, and leaves the header as the next row.
 // `csv.named_reader` would refuse two columns with one name, even if neither is needed.
 fn open(text: Str, separator: csv.Separator) -> Row {
-  var reader = csv.reader(text, separator)
-  _ = next_filled(edit reader)
-  names = reader.row.map(name => name.trim().lower_ascii().replace(" ", "_"))
-  Row { reader, names }
+  var ahead = csv.reader(text, separator)
+  while advance(edit ahead) and is_blank(ahead.row) {}
+  names = ahead.row.map(name => name.trim().lower_ascii().replace(" ", "_"))
+  Row { reader: csv.reader(text, separator), separator, names }
 }
 
+fn advance(edit reader: csv.Reader) -> Bool {
+  reader.next() catch e { fail Mistake { message: "{e}" } }
+}
+
+fn is_blank(cells: [Text]) -> Bool { cells.all(cell => spelling.trim(cell).is_empty()) }
+
 // Goes to the next row that has anything in it. Returns false if there's none.
-fn next_filled(edit reader: csv.Reader) -> Bool {
-  while reader.next() {
-    if reader.row.any(cell => not spelling.trim(cell).is_empty()) { return true }
+fn Row.next(edit self) -> Bool {
+  while advance(edit @reader) {
+    if @may_hide_another() {
+      fail @mistake(
+        "this row spans lines and may hide another, so look for a stray \" such as a ditto mark"
+      )
+    }
+
+    if is_blank(@reader.row) { continue }
+    if @reader.row.size != @names.size {
+      fail Mistake { message: "{csv.ParseError { line: @reader.line, kind: :wrong_cell_count }}" }
+    }
+
+    return true
   }
 
   false
 }
 
-fn Row.next(edit self) -> Bool {
-  if not next_filled(edit @reader) { return false }
-  if @reader.row.size != @names.size {
-    fail csv.ParseError { line: @reader.line, kind: :wrong_cell_count }
-  }
-
-  true
+// Two stray quotes make one cell of all that's between them, so a row that's swallowed leaves its
+// separators in the text. They're counted across the cells, since it may be split between two.
+fn Row.may_hide_another(self) -> Bool {
+  @reader.row.any(cell => cell.has('\n') or cell.has('\r'))
+    and @reader.row.sum(cell => cell.bytes.count(byte => byte == @separator)) >= @names.size - 1
 }
 
 // `column` has to be one of those that were passed to `each_row`.

@@ -38,3 +38,33 @@ test "whatever quotes stray into the notes, every row is read or the file is ref
     expect (text, found) == (text, ids)
   }
 }
+
+fn refused_line(text: Str) -> Text {
+  _ = ids_in(text) catch e {
+    return copy e.message.cut_text(": this row spans lines and may hide another").0
+  }
+
+  "none"
+}
+
+test "a row that spans lines may hold fewer of the file's separator than the header has" {
+  separator = each(separator_texts)
+  others =
+    separator_texts.filter(other => other != separator).map(other => other.repeat(3)).join("")
+  (before, after, line_break) = (each(0..=2), each(0..=2), each("\n", "\r\n", "\r", " "))
+  notes =
+    "\"{separator.repeat(before)}{line_break}{others}\"{separator}\"{separator.repeat(after)}\""
+  text = "id{separator}a{separator}b\n\nc1{separator}{notes}\n"
+  expect refused_line(text)
+    == if line_break != " " and before + after >= 2 { "line 3" } else { "none" }
+}
+
+test "the header is held to the same rule, wherever its stray quote is" {
+  expect refused_line(each("\nid,\"\nc1,\"\nc2,\n", "\n\",id\n\",c1\nx,c2\n")) == "line 2"
+  expect ids_in("id,\"Note\n(optional)\"\nc1,\n") == ["c1"]
+}
+
+// The line is where the row begins, even below a true note that spans lines.
+expect refused_line("id,note\nc1,\"a\nb\"\nc2,\"\nc3,x\nc4,\"\n") == "line 4"
+
+expect refused_line("id\tnote\n\t\"\n\t\"\nc1\t\n") == "line 2"
