@@ -1,0 +1,62 @@
+#!/usr/bin/env python3
+"""Runs the built program, $PROGRAM, on folders that have Linux access lists.
+
+The lists are set as extended attributes, so that the test doesn't need setfacl.
+"""
+import errno, os, pathlib, struct, subprocess, sys
+
+ACCESS, DEFAULT = "system.posix_acl_access", "system.posix_acl_default"
+OWNER, USER, OWN_GROUP, GROUP, MASK, OTHERS = 1, 2, 4, 8, 16, 32
+
+INPUTS = {
+    "shapes": '{"type": "FeatureCollection", "features": []}',
+    "depots": "depot,trade,capacity\n",
+    "customers": "customer,trade,postal_code,latitude,longitude,contract\n",
+    "neighbors": "postal_code,neighbor\n",
+}
+
+
+def access_list(mode, kind, rights):
+    """Encodes `mode`, with an entry that gives `rights` to the user or group 1234."""
+    nobody = 0xFFFFFFFF
+    entries = [(OWNER, mode >> 6, nobody), (OWN_GROUP, mode >> 3 & 7, nobody),
+               (MASK, 5, nobody), (OTHERS, mode & 7, nobody), (kind, rights, 1234)]
+    return struct.pack("<I", 2) + b"".join(struct.pack("<HHI", *entry) for entry in sorted(entries))
+
+
+def run(folder):
+    options = [word for name in INPUTS for word in (f"--{name}", name)]
+    return subprocess.run([os.environ["PROGRAM"], *options, "--out", folder],
+                          capture_output=True, text=True)
+
+
+def permissions(folder):
+    lists = {name: os.getxattr(folder, name) for name in os.listxattr(folder) if name in (ACCESS, DEFAULT)}
+    return oct(os.stat(folder).st_mode), lists
+
+
+def skip(reason):
+    pathlib.Path(os.environ["SKIP_FILE"]).write_text(reason)
+    sys.exit(0)
+
+
+if not hasattr(os, "setxattr"):
+    skip("this system isn't Linux")
+os.mkdir("probe")
+try:
+    os.setxattr("probe", ACCESS, access_list(0o700, USER, 5))
+except OSError as error:
+    if error.errno not in (errno.ENOTSUP, errno.EINVAL):
+        raise
+    skip("this disk can't keep an access list that names another user")
+
+os.umask(0o022)
+for name, text in INPUTS.items():
+    pathlib.Path(name).write_text(text)
+
+# A folder that's private but for one colleague stays so.
+assert run("private").returncode == 0
+os.setxattr("private", ACCESS, access_list(0o700, USER, 5))
+before = permissions("private")
+run("private")
+assert permissions("private") == before, permissions("private")
