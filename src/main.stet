@@ -131,6 +131,9 @@ fn run(options: Options) {
       and output.find_stranger(folder, saved) returned none
   }
 
+  // A folder's access list is never dropped.
+  claim before output.save(folder, _) { output.has_access_list(folder) returned false }
+
   // A run that succeeds has saved the reports.
   claim if succeeds {
     any output.save(_, saved) returned _ { reports.every_report returned saved }

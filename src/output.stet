@@ -1,5 +1,6 @@
 // Saves the reports as one folder, so that nobody imports a table from one run beside the
 // exceptions from another.
+import file_details
 import file_trees
 import io
 import system
@@ -29,6 +30,21 @@ fn may_replace(folder: Path, report: Report) -> Bool {
   // It's missing if another run has just replaced the folder.
   file = io.open("{folder}/{report.name}") catch io.Error { reason: :missing, .. } { return true }
   file.read_exact(0, header.size) is some(start) and start == header.bytes
+}
+
+// Linux keeps a folder's own access list, and the one that it passes on, in these attributes.
+const access_lists: [Str] = ["system.posix_acl_access", "system.posix_acl_default"]
+
+// Whether the folder has an access list, which `save` would drop.
+pub fn has_access_list(folder: Path) -> Bool {
+  names = file_details.attributes(io.Folder.open_to_read(folder)) catch io.Error {
+    reason: :missing | :unsupported,
+    ..,
+  } {
+    return false
+  }
+
+  names.any(name => access_lists.any(list => name == list.bytes))
 }
 
 // Replaces the whole folder in one step.

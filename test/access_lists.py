@@ -3,7 +3,7 @@
 
 The lists are set as extended attributes, so that the test doesn't need setfacl.
 """
-import errno, os, pathlib, struct, subprocess, sys
+import errno, itertools, os, pathlib, struct, subprocess, sys
 
 ACCESS, DEFAULT = "system.posix_acl_access", "system.posix_acl_default"
 OWNER, USER, OWN_GROUP, GROUP, MASK, OTHERS = 1, 2, 4, 8, 16, 32
@@ -35,6 +35,10 @@ def permissions(folder):
     return oct(os.stat(folder).st_mode), lists
 
 
+def contents(folder):
+    return {file.name: (file.stat().st_ino, file.read_bytes()) for file in pathlib.Path(folder).iterdir()}
+
+
 def skip(reason):
     pathlib.Path(os.environ["SKIP_FILE"]).write_text(reason)
     sys.exit(0)
@@ -60,3 +64,23 @@ os.setxattr("private", ACCESS, access_list(0o700, USER, 5))
 before = permissions("private")
 run("private")
 assert permissions("private") == before, permissions("private")
+
+# Whatever lists a folder has, a run leaves its permissions alone, and one that's refused changes nothing.
+lists = [None, access_list(0o700, USER, 5), access_list(0o755, USER, 0), access_list(0o750, GROUP, 0)]
+cases = itertools.product(lists, lists, [False, True], ["", "/"])
+for number, (access, default, has_reports, ending) in enumerate(cases):
+    folder = f"out{number}"
+    os.mkdir(folder, 0o710)
+    if has_reports:
+        assert run(folder).returncode == 0
+    for name, value in [(ACCESS, access), (DEFAULT, default), ("user.note", b"not a list")]:
+        if value:
+            os.setxattr(folder, name, value)
+    before, reports = permissions(folder), contents(folder)
+    ran = run(folder + ending)
+    assert permissions(folder) == before, (before, permissions(folder))
+    if access or default:
+        assert ran.returncode == 2 and "access list" in ran.stderr and not ran.stdout, ran
+        assert contents(folder) == reports
+    else:
+        assert ran.returncode == 0 and "plumbing.csv" in contents(folder), ran
