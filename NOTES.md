@@ -21,6 +21,7 @@
 15. An override in one trade changes nothing in another.
 16. No full row of an input is swallowed by another row's cell in a run that succeeds.
 17. A refused run leaves the earlier reports as they were.
+18. A run never opens `--out` to someone whom its own access list shut out.
 
 ## Other rules
 - Where shapes overlap, every depot whose shape covers a customer serves them, and the customer
@@ -98,7 +99,7 @@
   headers, and loses a file that arrives in the moment while it saves.
 - A run without `--fill-gaps` removes an earlier run's gaps.csv, which it knows by its header.
 - `--out` can't be a link, `.` or another user's folder. New reports don't keep the old files'
-  permissions, so to keep them private, restrict the folder.
+  permissions, so to keep them private, restrict the folder as README.md says.
 - A row spans lines if a cell holds a line feed or a carriage return. Even a blank row is refused if
   it then holds too many separators, as it can where they're tabs.
 - If two runs save to one folder at once, either may stop with exit code 3, saying that it's busy.

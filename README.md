@@ -71,6 +71,21 @@ It exits with 0 once the reports are saved, even if they have exceptions. It exi
 mistake in an input, 2 for a wrong option or path, and 3 if the reports couldn't be saved. If
 they were saved but the overview couldn't be printed, it exits with 101, or 141 for a closed pipe.
 
+### Keeping the reports private
+`chmod 700` on the `--out` folder is kept from run to run. A Linux access list (`setfacl`) wouldn't
+be, so a folder that has one, even just a default list, is refused with exit code 2 and left as it
+was. To let in a colleague, put the list on a folder above, and use `--out private/reports`:
+
+    mkdir private
+    setfacl -bk private           # removes any lists that it inherited
+    chmod 700 private
+    setfacl -m u:1234:rx private
+
+**If the parent of `--out` has a default list, a run gives that list to the reports,** even if the
+folder had none, and so can let in the people that it names. The next run then refuses the folder.
+To stay private, use a parent with no default list, as above. Other kinds of access list, such as
+those of macOS and NFSv4, aren't seen and may be dropped, so keep them on a folder above too.
+
 ## What's proved, and what's tested
 These are proved of each trade's conversion, for any inputs once they've been read.
 
@@ -120,8 +135,9 @@ Pockets:
   its main territory touches the pocket and the move meets the rest of step 5's conditions.
 
 It's also proved that a run writes files only by saving the reports to `--out`, at most once, and
-only after its checks found no input and nothing but reports there. What those checks see is only
-tested, and a file that's put there between the checks and the save isn't noticed.
+only after its checks found no input, nothing but reports, and no access list there. What those
+checks see is only tested, and a file or a list that's put there between the checks and the save
+isn't noticed.
 
 The proofs start after the files are read and stop before the rows are written, and they say nothing
 of a run that panics or never ends. So they don't cover a customer or an override that's never read:

@@ -93,7 +93,8 @@ fn read_inputs(options: Options) -> Inputs {
   }
 }
 
-// Saving replaces the whole folder, so it may hold nothing but an earlier run's reports.
+// Saving replaces the whole folder, so it may hold nothing but an earlier run's reports, and may
+// have no access list.
 fn check_replaceable(options: Options, files: [Report]) {
   for input in [options.shapes, options.depots, options.customers, options.neighbors] {
     check_outside(input, options.out)
@@ -101,6 +102,13 @@ fn check_replaceable(options: Options, files: [Report]) {
 
   if options.overrides is some(input) { check_outside(input, options.out) }
   if output.find_stranger(options.out.path(), files) is some(name) { fail holds(options.out, name) }
+  if output.has_access_list(options.out.path()) {
+    fail Failure {
+      trouble: :bad_path,
+      message: "{options.out.text()} has an access list, which saving would drop, so give --out a "
+        + "new folder inside one that has that list and no default list",
+    }
+  }
 }
 
 fn check_outside(input: cli.File, folder: cli.File) {

@@ -65,6 +65,17 @@ before = permissions("private")
 run("private")
 assert permissions("private") == before, permissions("private")
 
+# The way that the refusal advises works, run after run.
+for _ in range(2):
+    assert run("private/reports").returncode == 0
+    assert permissions("private") == before
+
+# As README.md warns, a folder gains the list that its parent passes on, and is then refused.
+os.makedirs("shared/reports", 0o750)
+os.setxattr("shared", DEFAULT, access_list(0o750, USER, 5))
+assert run("shared/reports").returncode == 0 and ACCESS in permissions("shared/reports")[1]
+assert run("shared/reports").returncode == 2
+
 # Whatever lists a folder has, a run leaves its permissions alone, and one that's refused changes nothing.
 lists = [None, access_list(0o700, USER, 5), access_list(0o755, USER, 0), access_list(0o750, GROUP, 0)]
 cases = itertools.product(lists, lists, [False, True], ["", "/"])
