@@ -1116,3 +1116,27 @@ test "a note may span lines, with one separator fewer than the header" with scen
     ]
   })
 }
+
+fn given_twice(option: Str) -> Text { "{option} was given twice (see --help)" }
+
+test "a second file of overrides doesn't silently replace the first" with scenarios {
+  with_tool(() => {
+    write_disputed_code()
+    expect_refused(" --overrides a.csv --overrides b.csv", 2, given_twice("--overrides"), () => {
+      write_file("a.csv", "trade,postal_code,depot\nplumbing,03,A\n")
+      write_file("b.csv", "trade,postal_code,depot\nplumbing,04,B\n")
+    })
+  })
+}
+
+test "no option may be given twice, even with the same value" with scenarios {
+  with_tool(() => {
+    optional = " --max-transfers 1 --fill-gaps 1 --overrides overrides"
+    words = "{command}{optional}".words().list()
+    at = 2 * each(0..words.size / 2)
+    again = "{words[at]}{each(" ", "=")}{words[at + 1]}"
+    expect_refused("{optional} {again}", 2, given_twice(words[at]), () => {
+      write_file("overrides", "trade,postal_code,depot\n")
+    })
+  })
+}
