@@ -16,6 +16,8 @@ plumbing, heating and electrical work. It lists every customer who changes hands
 | `--neighbors` | `postal_code,neighbor`, with a row for each pair of codes that touch, in either order. A code that touches nothing is listed with a blank neighbor, as in `02554,`. |
 | `--overrides` | Optional: `trade,postal_code,depot`, with a row for each code whose depot is set by hand in a trade. A blank cell, an unknown trade or depot, or a code that's listed twice for one trade is a mistake. Keep it outside the `--out` folder. |
 
+No option may be given twice, even with the same value.
+
 The list of neighbors is also the list of real codes: a code is real if it's in either column. Any
 other gets a warning, and no row in the assignment tables, codes.csv or pockets.csv. Its customers
 will have no depot, and those under contract are exceptions.
@@ -140,13 +142,14 @@ checks see is only tested, and a file or a list that's put there between the che
 isn't noticed.
 
 The proofs start after the files are read and stop before the rows are written, and they say nothing
-of a run that panics or never ends. So they don't cover a customer or an override that's never read:
-if an option is given twice, only its last file is read, with no warning. These are only tested:
+of a run that panics or never ends. So they don't cover a customer or an override that's never read.
+These are only tested:
 - **Reading the files,** and so each depot's offers, the shapes' corners, which codes are real,
   which touch and which spellings are one code, on examples and on disguised and damaged input.
 - **That no row is swallowed,** on 5,000 random tables with stray quotes.
 - **Reading the overrides, and handing each trade its own,** on examples and on damaged input.
-- **Reading `--fill-gaps` and `--max-transfers`,** and the latter's default of 10.
+- **Reading `--fill-gaps` and `--max-transfers`,** the latter's default of 10, and that no option
+  is given twice.
 - **Which depot gets a gap's code** if several could, and the order in which those codes are tried.
 - **Which neighbor gets a pocket** if several could, the order in which pockets are tried, and the
   reason that's given for one that stays.

@@ -169,7 +169,7 @@ fn run(options: Options) {
 }
 
 fn main() -> u8 {
-  options = cli.read<Options>("postalize") catch e { return cli.report(e) }
+  options = cli.read<Options>("postalize", reject_repeats: true) catch e { return cli.report(e) }
   run(options) catch failure {
     message = system.unquoted_line(failure.message)
     return io.report(failure.trouble.exit_code, "postalize: {message}")
