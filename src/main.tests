@@ -2,7 +2,7 @@
 import server/scenarios {
   CommandResult, check_all_or_nothing, check_concurrent, read_file, run_command, write_file,
 }
-import ./samples { box, collection, feature }
+import ./samples { box, collection, feature, with_radius }
 
 const inputs = "--shapes shapes --depots depots --customers customers --neighbors neighbors"
 const command = "{inputs} --out out"
@@ -1137,6 +1137,21 @@ test "no option may be given twice, even with the same value" with scenarios {
     again = "{words[at]}{each(" ", "=")}{words[at + 1]}"
     expect_refused("{optional} {again}", 2, given_twice(words[at]), () => {
       write_file("overrides", "trade,postal_code,depot\n")
+    })
+  })
+}
+
+fn pin_with_radius(radius: Str) -> Text {
+  with_radius(feature("B", "plumbing", "[2,1]", "Point"), radius)
+}
+
+test "a territory that's drawn as a circle isn't skipped as a pin" with scenarios {
+  with_tool(() => {
+    write_disputed_code()
+    message =
+      `shapes: "features[2].properties.radius": makes this pin a circle, so draw it as a polygon`
+    expect_refused("", 1, message, () => {
+      write_file("shapes", collection(plumbers_shapes() + [pin_with_radius("150000")]))
     })
   })
 }

@@ -15,6 +15,11 @@ pub fn feature(depot: Str, trade: Str, coordinates: Str, kind: Str = "Polygon") 
   "\{\"type\":\"Feature\",\"properties\":{properties},\"geometry\":{shape}}"
 }
 
+// Adds the property to a feature. `radius` is JSON.
+pub fn with_radius(drawn: Str, radius: Str) -> Text {
+  drawn.replace("\"properties\":\{", "\"properties\":\{\"radius\":{radius},")
+}
+
 pub fn collection(features: [Text]) -> Text {
   "\{\"type\":\"FeatureCollection\",\"features\":[{features.join(",")}]}"
 }
