@@ -1,4 +1,4 @@
-import ./samples { box, collection, feature }
+import ./samples { box, collection, feature, with_radius }
 
 fn draw(features: [Text]) -> Drawing {
   read(collection(features), depots.read("depot,trade,capacity\nA,heating,\nB,heating,\n"))
@@ -65,4 +65,38 @@ test "a later ring cuts a hole, or the shape is refused" {
   } else {
     expect mistake_in(shape).contains("geometry.coordinates[1]")
   }
+}
+
+// Each kind of GeoJSON shape, at or around (1, 1).
+fn each_kind_of_shape() -> (Str, Text) {
+  ring = box(0, 0, 2, 2)
+  each(
+    ("Point", "[1,1]"),
+    ("MultiPoint", "[[1,1]]"),
+    ("LineString", ring),
+    ("MultiLineString", "[{ring}]"),
+    ("Polygon", "[{ring}]"),
+    ("MultiPolygon", "[[{ring}]]"),
+    ("GeometryCollection", "[]"),
+  )
+}
+
+test "a feature serves its ground or is refused, unless it's a pin with no radius" {
+  (kind, coordinates) = each_kind_of_shape()
+  radius = each("", "null", "150000", "0.5", "0", "-1", `"5 km"`, `""`, "false", "[]")
+  plain = feature("A", "heating", coordinates, kind)
+  shape = if radius == "" { plain } else { with_radius(plain, radius) }
+  if kind.ends_with("Polygon") {
+    expect draw([shape]).depots_at(1.0, 1.0) == ["A"]
+  } else if kind.ends_with("Point") and radius is "" | "null" {
+    expect draw([shape]).territories.is_empty()
+  } else {
+    expect mistake_in(shape).starts_with(`"features[0].`)
+  }
+}
+
+test "a pin needs no properties, and a circle is refused without a depot or a trade" {
+  pin = `{"type":"Feature","geometry":{"type":"Point","coordinates":[1,1]}`
+  expect mistake_in(pin + each("", `,"properties":null`, `,"properties":{}`) + "}") == "none"
+  expect mistake_in(pin + `,"properties":{"radius":5}}`).contains("properties.radius")
 }
