@@ -40,7 +40,8 @@
 - Ground that a hand-drawn line loops around twice is inside the shape. A line that isn't closed is
   closed for it. A shape that crosses longitude 180 has to be cut there, as GeoJSON asks.
 - A hole may stray over its shape's outline. It's refused if no corner is inside and any is outside.
-- Pins in the drawing are skipped. Lines, and shapes of a depot that isn't listed, are refused.
+- A pin is a Point or a MultiPoint. Any `radius` but null gets it refused, even 0 or a blank text.
+- Lines in the drawing, and shapes of a depot that isn't listed, are refused.
 - Depot names, trades, column names and postal codes may be in either case. Other columns are ignored.
 - Postal codes that look alike are one code, and the same goes for depots. Invisible characters are
   ignored, a run of any spaces is one space, any dash is a hyphen, and a wide digit is a plain one.

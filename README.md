@@ -31,6 +31,11 @@ separator at least as many times as it appears between the header's cells.
 - It can miss a row that's short of cells, or that a short row runs into. It can also miss the only
   row of a file, if a stray quote joins it to the header and makes the header wider.
 
+**Circles.** A pin in the drawing is skipped, unless it has a `radius` property that isn't null. That's
+how map editors save a circle, so it's refused: draw it as a polygon.
+- A circle that's saved any other way, as with `Radius` or `radius_m`, or with its radius outside
+  `properties`, is still skipped with no warning. Look in loads.csv for a depot with too few customers.
+
 ## What it does, for each trade
 1. A customer is served today by every depot whose shape covers them.
 2. Each code goes to the depot that serves most of its customers, of those that offer the trade. A

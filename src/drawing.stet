@@ -62,7 +62,7 @@ pub fn read(text: Str, known: Depots) -> Drawing fails Mistake {
 fn read_features(features: json.Node, known: Depots) -> Drawing {
   var territories = List<Territory>()
   for feature in features.items() {
-    polygons = read_polygons(feature.at("geometry")) else continue
+    polygons = read_polygons(feature) else continue
     (depot, trade) = read_label(feature.at("properties"), known)
     territories.push(Territory { depot, trade, polygons })
   }
@@ -78,14 +78,23 @@ fn read_label(properties: json.Node, known: Depots) -> (Depot, Trade) {
   )
 }
 
-// Returns none for a pin, such as one that marks a depot. A line is refused and not skipped, since
-// it may be a territory that was drawn with the wrong tool.
-fn read_polygons(shape: json.Node) -> List<Polygon>? {
+// Returns none for a pin, such as one that marks a depot. A line or a circle is refused and not
+// skipped, since it may be a territory that was drawn with the wrong tool.
+fn read_polygons(feature: json.Node) -> List<Polygon>? {
+  shape = feature.at("geometry")
   coordinates = shape.at("coordinates")
   match shape.at("type").text() {
     "Polygon" => [read_polygon(coordinates)]
     "MultiPolygon" => coordinates.list(min_items: 1, f: read_polygon)
-    "Point" | "MultiPoint" => none
+    "Point" | "MultiPoint" => {
+      // GeoJSON has no circles, so map editors save one as a pin with a radius.
+      radius = feature.at("properties").at("radius")
+      if radius.has_value() {
+        fail radius.error("makes this pin a circle, so draw it as a polygon")
+      }
+
+      none
+    }
     else => fail shape.at("type").error("has to be Polygon or MultiPolygon")
   }
 }
