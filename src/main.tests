@@ -1155,3 +1155,52 @@ test "a territory that's drawn as a circle isn't skipped as a pin" with scenario
     })
   })
 }
+
+const one_pair = "but each row takes one pair of codes, or a code and a blank neighbor"
+
+test "a second column of neighbors isn't ignored" with scenarios {
+  with_tool(() => {
+    write_disputed_code()
+    expect_refused(
+      "",
+      1,
+      "neighbors: the first row has a column called neighbor2, {one_pair}",
+      () => {
+        write_file("neighbors", "postal_code,neighbor,neighbor2\n01,02,03\n02,03,\n")
+      },
+    )
+  })
+}
+
+test "a list of neighbors in one cell isn't taken for a code, and nor is N/A" with scenarios {
+  with_tool(() => {
+    write_disputed_code()
+    cell = each("03, 04", "N/A")
+    expect_refused(
+      " --fill-gaps 5",
+      1,
+      "neighbors: line 3: neighbor is \"{cell}\", {one_pair}",
+      () => {
+        write_file("neighbors", "postal_code,neighbor\n01,02\n02,\"{cell}\"\n")
+      },
+    )
+  })
+}
+
+test "codes may have spaces and hyphens, and other columns and plain pins are ignored"
+    with scenarios {
+  with_tool(() => {
+    write_plumbers(plumbing_rows([("K1A 0B1", 1, "no", 2), ("K1-2", 15, "no", 2)]), "")
+    write_file("shapes", collection(plumbers_shapes() + [pin_with_radius("null")]))
+    write_file(
+      "neighbors",
+      "postal_code,neighbor,neighbor_name\nK1A 0B1,K1-2,\"Hill, north/east\"\n",
+    )
+    ran = run_command(command)
+    expect ran.exit_code == 0 and ran.stderr == ""
+    expect report_lines("plumbing.csv")[1..] == ["K1-2,B", "K1A 0B1,A"]
+    expect Set.of(report_lines("codes.csv")[1..].map(line => copy line.split(',').list()[1]))
+      == Set.of(["K1-2", "K1A 0B1"])
+    expect figures_in(ran.stdout) == ["codes assigned 2 0 0", "customers kept 4 0 0"]
+  })
+}
