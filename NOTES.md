@@ -45,6 +45,8 @@
 - Depot names, trades, column names and postal codes may be in either case. Other columns are ignored.
 - Postal codes that look alike are one code, and the same goes for depots. Invisible characters are
   ignored, a run of any spaces is one space, any dash is a hyphen, and a wide digit is a plain one.
+- Look-alikes count in the list of neighbors too, so a wide comma in a code, or a no-break space in
+  `neighbor 2`, is refused like the plain one.
 - "First by name" goes by the alphabet, ignoring case and accents.
 - Postal codes are text, so `02134` and `2134` differ. What a mistyped code meant is never guessed.
 - The lists show a customer's code even if it isn't real. That's then the cause in exceptions.csv,

@@ -36,6 +36,12 @@ how map editors save a circle, so it's refused: draw it as a polygon.
 - A circle that's saved any other way, as with `Radius` or `radius_m`, or with its radius outside
   `properties`, is still skipped with no warning. Look in loads.csv for a depot with too few customers.
 
+**Several neighbors in a row.** The list of neighbors is refused if it has a numbered column such as
+`neighbor2`, `Neighbor 2` or `neighbor_2`, or a code with a comma, semicolon, bar or slash, such as
+`02, 03` or `N/A`.
+- Neighbors under any other heading, such as `neighbor_b` or `neighbour2`, are still ignored.
+- Codes may have spaces and hyphens, so `02 03`, `02-03`, `NA` and `none` each pass as one real code.
+
 ## What it does, for each trade
 1. A customer is served today by every depot whose shape covers them.
 2. Each code goes to the depot that serves most of its customers, of those that offer the trade. A
@@ -151,7 +157,8 @@ of a run that panics or never ends. So they don't cover a customer or an overrid
 These are only tested:
 - **Reading the files,** and so each depot's offers, the shapes' corners, which codes are real,
   which touch and which spellings are one code, on examples and on disguised and damaged input.
-- **That no row is swallowed,** on 5,000 random tables with stray quotes.
+- **Refusing the slips above,** on 5,000 random tables with stray quotes, on each kind of shape, and
+  on random maps in several layouts.
 - **Reading the overrides, and handing each trade its own,** on examples and on damaged input.
 - **Reading `--fill-gaps` and `--max-transfers`,** the latter's default of 10, and that no option
   is given twice.

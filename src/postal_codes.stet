@@ -1,6 +1,6 @@
 // Postal codes, and which of them touch.
 import unicode
-import ./sheet
+import ./sheet { Mistake }
 import ./spelling
 
 // It's text and not a number, so leading zeros count.
@@ -18,16 +18,49 @@ pub type Neighbors { by_code: Map<PostalCode, List<PostalCode>> }
 
 pub fn Neighbors.new() -> Neighbors { Neighbors { by_code: Map() } }
 
+const columns: [Str] = ["postal_code", "neighbor"]
+const one_pair = "each row takes one pair of codes, or a code and a blank neighbor"
+
+// A cell with one of these is a list of codes, or something like N/A.
+const list_marks = ascii_set(",;|/")
+
 // Each row is a pair of codes that touch, in either order. A row with no neighbor declares an
 // island.
 pub fn read_neighbors(text: Str) -> Neighbors {
+  for heading in sheet.headings(text, columns) {
+    if is_numbered_neighbor(heading) {
+      fail Mistake {
+        message: "the first row has a column called {spelling.trim(heading)}, but {one_pair}",
+      }
+    }
+  }
+
   var neighbors = Neighbors()
-  sheet.each_row(text, ["postal_code", "neighbor"], row => {
-    code = normalize(row.required("postal_code"))
-    neighbors.join(code, normalize(row.optional("neighbor") else code))
+  sheet.each_row(text, columns, row => {
+    code = read_code(row, "postal_code")
+    other = if row.optional("neighbor") is none { code } else { read_code(row, "neighbor") }
+    neighbors.join(code, other)
   })
 
   neighbors
+}
+
+// Such as neighbor2, Neighbor 2 or neighbor_2.
+fn is_numbered_neighbor(heading: Str) -> Bool {
+  name = spelling.plain(heading).lower_ascii().replace(" ", "_")
+  rest = name.strip_prefix("neighbor") else return false
+  digits = rest.trim_prefix("_")
+  not digits.is_empty() and digits.bytes.all(byte => byte.is_digit())
+}
+
+fn read_code(row: sheet.Row, column: Str) -> PostalCode {
+  cell = row.required(column)
+  code = normalize(cell)
+  if code.find_in(list_marks) is not none {
+    fail row.mistake("{column} is \"{cell}\", but {one_pair}")
+  }
+
+  code
 }
 
 // Joining a code to itself only adds it to the list.

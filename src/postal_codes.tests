@@ -47,3 +47,32 @@ test "however a map is laid out, just its codes and borders are read, or it's re
     expect Set.of(found.touching(code)) == Set.of(expected.touching(code))
   }
 }
+
+fn mistake_in(text: Str) -> Text {
+  _ = read_neighbors(text) catch e { return e.message }
+  "none"
+}
+
+test "a numbered column is named, even with no rows or no plain column of neighbors" {
+  heading = "{each("neighbor", "NEIGHBOR")}{each("", " ", "_", "\u{a0}")}{each("1", "007")}"
+  expect mistake_in("postal_code;{each("neighbor;", "")} {heading}\n")
+    == "the first row has a column called {heading}, but {one_pair}"
+}
+
+test "other columns are still ignored" {
+  heading = each("neighbor_name", "neighbor_", "neighbors", "neighbor2_name", "old_neighbor2", "2")
+  expect read_neighbors("postal_code,neighbor,{heading}\n01,02,03\n").codes() == ["01", "02"]
+}
+
+test "a code in either column may hold any punctuation but a comma, semicolon, bar or slash" {
+  mark = Char(u8(each(0x20..0x7f)))
+  cell = "2{mark}3"
+  quoted = "\"{cell.replace("\"", "\"\"")}\""
+  (column, row) = each(("postal_code", "{quoted},"), ("neighbor", "1,{quoted}"))
+  expect mistake_in("postal_code,neighbor\n{row}\n")
+    == if mark is ',' | ';' | '|' | '/' {
+      "line 2: {column} is \"{cell}\", but {one_pair}"
+    } else {
+      "none"
+    }
+}

@@ -35,13 +35,22 @@ fn find_separator(text: Str, columns: [Str]) -> csv.Separator {
   csv.guess_separator(text)
 }
 
-// Looks ahead for the names of the columns, and leaves the header as the next row.
-// `csv.named_reader` would refuse two columns with one name, even if neither is needed.
+// Returns the header's cells as they're written, for a file that `each_row` is to read.
+pub fn headings(text: Str, columns: [Str]) -> List<Text> {
+  read_header(text, find_separator(text, columns))
+}
+
+// The header is still the next row.
 fn open(text: Str, separator: csv.Separator) -> Row {
-  var ahead = csv.reader(text, separator)
-  while advance(edit ahead) and is_blank(ahead.row) {}
-  names = ahead.row.map(name => name.trim().lower_ascii().replace(" ", "_"))
+  names = read_header(text, separator).map(name => name.trim().lower_ascii().replace(" ", "_"))
   Row { reader: csv.reader(text, separator), separator, names }
+}
+
+// `csv.named_reader` would refuse two columns with one name, even if neither is needed.
+fn read_header(text: Str, separator: csv.Separator) -> List<Text> {
+  var reader = csv.reader(text, separator)
+  while advance(edit reader) and is_blank(reader.row) {}
+  reader.row
 }
 
 fn advance(edit reader: csv.Reader) -> Bool {
