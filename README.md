@@ -150,7 +150,8 @@ Pockets:
 It's also proved that a run writes files only by saving the reports to `--out`, at most once, and
 only after its checks found no input, nothing but reports, and no access list there. What those
 checks see is only tested, and a file or a list that's put there between the checks and the save
-isn't noticed.
+isn't noticed. A run that exits with 1 or 2 never began to save, so it leaves the earlier reports as
+they were.
 
 The proofs start after the files are read and stop before the rows are written, and they say nothing
 of a run that panics or never ends. So they don't cover a customer or an override that's never read.
@@ -171,7 +172,8 @@ These are only tested:
   separate slow model, for all three trades of 1,500 random companies, of 1,500 more with
   `--fill-gaps`, and of 1,500 more with `--overrides`.
 - **Printing the warnings,** including those for skipped overrides.
-- **Saving,** under crashes, disk failures and simultaneous runs.
+- **Saving,** under crashes, disk failures and simultaneous runs, and **seeing an access list,** on a
+  real Linux disk.
 
 Two million customer rows in 40,000 codes took 12 seconds and 1.2 GB. Filling added under half a
 second, even when nearly every code was in a gap, and 120,000 overrides added nothing measurable.

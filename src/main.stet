@@ -169,6 +169,9 @@ fn run(options: Options) {
 }
 
 fn main() -> u8 {
+  // A refused run leaves the earlier reports as they were.
+  claim if result == 1 or result == 2 { output.save never called }
+
   options = cli.read<Options>("postalize", reject_repeats: true) catch e { return cli.report(e) }
   run(options) catch failure {
     message = system.unquoted_line(failure.message)
