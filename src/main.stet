@@ -139,7 +139,7 @@ fn run(options: Options) {
       and output.find_stranger(folder, saved) returned none
   }
 
-  // A folder's access list is never dropped.
+  // Saving would drop an access list, so it has to have found none.
   claim before output.save(folder, _) { output.has_access_list(folder) returned false }
 
   // A run that succeeds has saved the reports.

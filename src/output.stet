@@ -37,13 +37,8 @@ const access_lists: [Str] = ["system.posix_acl_access", "system.posix_acl_defaul
 
 // Whether the folder has an access list, which `save` would drop.
 pub fn has_access_list(folder: Path) -> Bool {
-  names = file_details.attributes(io.Folder.open_to_read(folder)) catch io.Error {
-    reason: :missing | :unsupported,
-    ..,
-  } {
-    return false
-  }
-
+  opened = io.Folder.open_to_read(folder) catch io.Error { reason: :missing, .. } { return false }
+  names = file_details.attributes(opened) catch io.Error { reason: :unsupported, .. } { [] }
   names.any(name => access_lists.any(list => name == list.bytes))
 }
 
