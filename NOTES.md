@@ -1,5 +1,11 @@
 # Notes
 
+## Open questions about the spec
+- **Should a header that spans lines be refused if no row follows it?** A stray quote in the header,
+  closed in an earlier column of the file's last line, makes one wide header of the whole file. The
+  count of separators can miss that, which bends rule 16. The owner asked for one simple rule, and
+  for other cells to be read as before, so such a file is read as having no rows.
+
 ## Rules that must always hold
 1. A postal code has at most one depot for each trade.
 2. A depot never gets a code for a trade that it doesn't offer.
@@ -42,7 +48,8 @@
 - A hole may stray over its shape's outline. It's refused if no corner is inside and any is outside.
 - A pin is a Point or a MultiPoint. Any `radius` but null gets it refused, even 0 or a blank text.
 - Lines in the drawing, and shapes of a depot that isn't listed, are refused.
-- Depot names, trades, column names and postal codes may be in either case. Other columns are ignored.
+- Depot names, trades, column names and postal codes may be in either case. Other columns are
+  ignored, apart from numbered neighbors.
 - Postal codes that look alike are one code, and the same goes for depots. Invisible characters are
   ignored, a run of any spaces is one space, any dash is a hyphen, and a wide digit is a plain one.
 - Look-alikes count in the list of neighbors too, so a wide comma in a code, or a no-break space in

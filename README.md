@@ -24,23 +24,23 @@ will have no depot, and those under contract are exceptions.
 
 ### Slips that it refuses, and those that it can't see
 **Stray quotes.** A quoted cell may span lines, so two ditto marks (`"`) can swallow a row. In every
-CSV file, a row is refused, even the header, if it spans lines and its cells together hold the file's
-separator at least as many times as it appears between the header's cells.
+CSV file, a row is refused, even the header, if it spans lines and its cells together hold the
+file's separator at least as many times as it appears between the header's cells.
 - That can refuse a true note, such as one of two lines with six commas in a file of seven columns.
   Put it on one line, or take out some commas.
-- It can miss a row that's short of cells, or that a short row runs into. It can also miss the only
-  row of a file, if a stray quote joins it to the header and makes the header wider.
+- It can miss a row that's short of cells, or that a short row runs into. It can also miss rows that
+  stray quotes join to the header, if that makes the header wider and leaves no row below it.
 
-**Circles.** A pin in the drawing is skipped, unless it has a `radius` property that isn't null. That's
-how map editors save a circle, so it's refused: draw it as a polygon.
+**Circles.** A pin in the drawing is skipped, unless it has a `radius` property that isn't null.
+That's how map editors save a circle, so it's refused: draw it as a polygon.
 - A circle that's saved any other way, as with `Radius` or `radius_m`, or with its radius outside
-  `properties`, is still skipped with no warning. Look in loads.csv for a depot with too few customers.
+  `properties`, is still skipped with no warning. Its depot has too few customers in loads.csv.
 
 **Several neighbors in a row.** The list of neighbors is refused if it has a numbered column such as
 `neighbor2`, `Neighbor 2` or `neighbor_2`, or a code with a comma, semicolon, bar or slash, such as
 `02, 03` or `N/A`.
 - Neighbors under any other heading, such as `neighbor_b` or `neighbour2`, are still ignored.
-- Codes may have spaces and hyphens, so `02 03`, `02-03`, `NA` and `none` each pass as one real code.
+- Codes may have spaces and hyphens, so `02 03` and `02-03` each pass as one real code. So does `NA`.
 
 ## What it does, for each trade
 1. A customer is served today by every depot whose shape covers them.
@@ -172,8 +172,8 @@ These are only tested:
   separate slow model, for all three trades of 1,500 random companies, of 1,500 more with
   `--fill-gaps`, and of 1,500 more with `--overrides`.
 - **Printing the warnings,** including those for skipped overrides.
-- **Saving,** under crashes, disk failures and simultaneous runs, and **seeing an access list,** on a
-  real Linux disk.
+- **Saving,** under crashes, disk failures and simultaneous runs, and **seeing an access list,** on
+  a real Linux disk.
 
 Two million customer rows in 40,000 codes took 12 seconds and 1.2 GB. Filling added under half a
 second, even when nearly every code was in a gap, and 120,000 overrides added nothing measurable.
