@@ -23,7 +23,8 @@ other gets a warning, and no row in the assignment tables, codes.csv or pockets.
 will have no depot, and those under contract are exceptions.
 
 ### Slips that it refuses, and those that it can't see
-**Stray quotes.** A quoted cell may span lines, so two ditto marks (`"`) can swallow a row. In every
+#### Stray quotes
+A quoted cell may span lines, so two ditto marks (`"`) can swallow a row. In every
 CSV file, a row is refused, even the header, if it spans lines and its cells together hold the
 file's separator at least as many times as it appears between the header's cells.
 - That can refuse a true note, such as one of two lines with six commas in a file of seven columns.
@@ -31,12 +32,14 @@ file's separator at least as many times as it appears between the header's cells
 - It can miss a row that's short of cells, or that a short row runs into. It can also miss rows that
   stray quotes join to the header, if that makes the header wider and leaves no row below it.
 
-**Circles.** A pin in the drawing is skipped, unless it has a `radius` property that isn't null.
+#### Circles
+A pin in the drawing is skipped, unless it has a `radius` property that isn't null.
 That's how map editors save a circle, so it's refused: draw it as a polygon.
 - A circle that's saved any other way, as with `Radius` or `radius_m`, or with its radius outside
   `properties`, is still skipped with no warning. Its depot has too few customers in loads.csv.
 
-**Several neighbors in a row.** The list of neighbors is refused if it has a numbered column such as
+#### Several neighbors in a row
+The list of neighbors is refused if it has a numbered column such as
 `neighbor2`, `Neighbor 2` or `neighbor_2`, or a code with a comma, semicolon, bar or slash, such as
 `02, 03` or `N/A`.
 - Neighbors under any other heading, such as `neighbor_b` or `neighbour2`, are still ignored.
