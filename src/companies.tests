@@ -1,12 +1,9 @@
 // Small random companies, and the input files that describe them.
 import random
 import ./conversion { Inputs }
-import ./customers
 import ./depots { Capacity }
-import ./drawing
-import ./overrides
-import ./postal_codes
-import ./samples { box, collection, feature }
+import ./input_files { InputRows }
+import ./samples { box, feature }
 import ./trades { Trade }
 
 // Depots and codes are numbers, which sort as their names do in the alphabet. By their bytes, the
@@ -110,8 +107,7 @@ pub fn Home.contract_text(self) -> Str {
 
 // Writes the input files, and reads them as the program does.
 pub fn Company.inputs(self) -> Inputs {
-  var depot_rows = "depot,trade,capacity\n", shapes = List<Text>()
-  for name in depot_names { depot_rows += "{name},,\n" }
+  var depot_rows = depot_names.map(name => "{name},,"), shapes = List<Text>()
   for trade, offices in @offices {
     for depot, office in offices {
       if office.shape is some((west, east)) {
@@ -120,25 +116,19 @@ pub fn Company.inputs(self) -> Inputs {
 
       capacity = office.capacity else continue
       limit = if capacity is :at_most(count) { "{count}" } else { "" }
-      depot_rows += "{depot_names[depot]},{trade},{limit}\n"
+      depot_rows.push("{depot_names[depot]},{trade},{limit}")
     }
   }
 
-  var customer_rows = "customer,trade,postal_code,latitude,longitude,contract\n"
-  for home in @homes {
-    customer_rows += "{home.id},{home.trade},{home.code_text()},1,{home.x},{home.contract_text()}\n"
+  rows = InputRows {
+    shapes,
+    depots: depot_rows,
+    customers: @homes.map(home => {
+      "{home.id},{home.trade},{home.code_text()},1,{home.x},{home.contract_text()}"
+    }),
+    neighbors: @borders.map(((a, b)) => "{a},{b}"),
+    overrides: @requests.map(row => "{row.trade},{row.code},{depot_names[row.depot]}"),
   }
 
-  border_rows = @borders.map(((a, b)) => "{a},{b}\n").join("")
-  override_rows = @requests.map(row => "{row.trade},{row.code},{depot_names[row.depot]}\n").join("")
-  known = depots.read(depot_rows)
-  Inputs {
-    drawing: drawing.read(collection(shapes), known),
-    customers: customers.read(customer_rows),
-    neighbors: postal_codes.read_neighbors("postal_code,neighbor\n{border_rows}"),
-    depots: known,
-    max_transfers: @max_transfers,
-    max_gap_size: @max_gap_size,
-    overrides: overrides.read("trade,postal_code,depot\n{override_rows}", known),
-  }
+  rows.files().read(@max_transfers, @max_gap_size)
 }

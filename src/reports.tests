@@ -1,12 +1,9 @@
 // Compares all that's written with a slow model, on small random companies.
 import ./companies { Company, company_with_gaps, company_with_overrides, random_company }
 import ./conversion { Inputs }
-import ./customers
-import ./drawing
+import ./input_files { InputRows }
 import ./model { Model }
-import ./overrides
-import ./postal_codes
-import ./samples { box, collection, feature }
+import ./samples { box, feature }
 import ./trades { Trade }
 
 fn text_of(files: [Report], name: Str) -> Text {
@@ -183,34 +180,31 @@ test "the order of the rows doesn't change the tables" (seed: u16) {
 }
 
 // Changes one byte of a valid file, or cuts the file there.
-fn damaged(text: Str, position: u16, new_byte: u8?) -> Text {
+fn damage(edit text: Text, position: u16, new_byte: u8?) {
   var bytes = copy text.bytes
   index = Int(position) % bytes.size
   if new_byte is some(byte) { bytes[index] = byte } else { bytes.truncate(index) }
-  bytes.utf8_lossy()
+  text = bytes.utf8_lossy()
 }
 
 test "damaged input is refused or converted, without a panic" (position: u16, new_byte: u8?) {
-  var texts: List<Text> = [
-    "depot,trade,capacity\nA,heating,1\nB,,\n",
-    collection([feature("A", "heating", "[{box(0, 0, 4, 4)},{box(2, 2, 3, 3)}]")]),
-    "customer,trade,postal_code,latitude,longitude,contract\nc,heating,1,1.5,1,yes\n",
-    "postal_code,neighbor\n1,2\n",
-    "trade,postal_code,depot\nheating,2,A\n",
-  ]
-  edit text = texts[each(0..5)]
-  text = damaged(text, position, new_byte)
-  known = depots.read(texts[0]) catch _ { return }
-  inputs = Inputs {
-    drawing: drawing.read(texts[1], known),
-    customers: customers.read(texts[2]),
-    neighbors: postal_codes.read_neighbors(texts[3]),
-    overrides: overrides.read(texts[4], known),
-    depots: known,
-    max_transfers: 10,
-  } catch _ {
-    return
+  valid = InputRows {
+    shapes: [feature("A", "heating", "[{box(0, 0, 4, 4)},{box(2, 2, 3, 3)}]")],
+    depots: ["A,heating,1", "B,,"],
+    customers: ["c,heating,1,1.5,1,yes"],
+    neighbors: ["1,2"],
+    overrides: ["heating,2,A"],
   }
 
+  var files = valid.files()
+  match each(0..5) {
+    0 => damage(edit files.depots, position, new_byte)
+    1 => damage(edit files.shapes, position, new_byte)
+    2 => damage(edit files.customers, position, new_byte)
+    3 => damage(edit files.neighbors, position, new_byte)
+    else => damage(edit files.overrides, position, new_byte)
+  }
+
+  inputs = files.read() catch _ { return }
   expect every_report([conversion.convert(inputs, :heating)])[0].name == "heating.csv"
 }

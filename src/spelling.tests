@@ -1,12 +1,9 @@
 // Names that look the same to a dispatcher are the same, in whichever file they're written.
 import random
-import ./conversion { Inputs }
-import ./customers
-import ./depots
-import ./drawing
-import ./postal_codes
+import ./conversion
+import ./input_files { InputRows }
 import ./reports { Report }
-import ./samples { box, collection, feature }
+import ./samples { box, feature }
 import ./trades { Trade }
 
 const invisibles: [Str] = ["\u{200b}", "\u{200e}", "\u{202c}", "\u{2060}", "\u{feff}", "\u{ad}"]
@@ -39,13 +36,6 @@ fn disguise(name: Str, edit rng: random.Rng) -> Text {
 fn reports_with(spell: fn(Str) -> Text) -> List<Report> {
   (west, east) = ("A-1 É", "É A")
   (first, second, third) = ("É1-A", "A1 1A", "11")
-  known = depots.read(
-    "depot,trade,capacity\n{west},,\n{east},,\n{spell(west)},heating,\n{spell(east)},heating,\n"
-  )
-  shapes = collection([
-    feature(spell(west), "heating", "[{box(0, 0, 4, 2)}]"),
-    feature(spell(east), "heating", "[{box(5, 0, 9, 2)}]"),
-  ])
   homes: List<(Str, Int)> = [
     (first, 1),
     (first, 1),
@@ -55,17 +45,20 @@ fn reports_with(spell: fn(Str) -> Text) -> List<Report> {
     (third, 6),
     ("", 1),
   ]
-  var rows = "customer,trade,postal_code,latitude,longitude,contract\n"
-  for at, (code, x) in homes { rows += "c{at},heating,{spell(code)},1,{x},yes\n" }
-  borders = "{spell(first)},{spell(second)}\n{spell(second)},{spell(third)}\n"
-  inputs = Inputs {
-    drawing: drawing.read(shapes, known),
-    customers: customers.read(rows),
-    neighbors: postal_codes.read_neighbors("postal_code,neighbor\n{borders}"),
-    depots: known,
-    max_transfers: 10,
+  rows = InputRows {
+    shapes: [
+      feature(spell(west), "heating", "[{box(0, 0, 4, 2)}]"),
+      feature(spell(east), "heating", "[{box(5, 0, 9, 2)}]"),
+    ],
+    depots: ["{west},,", "{east},,", "{spell(west)},heating,", "{spell(east)},heating,"],
+    customers: List.filled_by(homes.size, at => {
+      (code, x) = homes[at]
+      "c{at},heating,{spell(code)},1,{x},yes"
+    }),
+    neighbors: ["{spell(first)},{spell(second)}", "{spell(second)},{spell(third)}"],
   }
 
+  inputs = rows.files().read()
   reports.every_report(Trade.all.map(trade => conversion.convert(inputs, trade)))
 }
 
