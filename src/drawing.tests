@@ -1,4 +1,4 @@
-import ./samples { box, collection, feature, with_radius }
+import ./samples { box, collection, feature, mistake_in, with_radius }
 
 fn draw(features: [Text]) -> Drawing {
   read(collection(features), depots.read("depot,trade,capacity\nA,heating,\nB,heating,\n"))
@@ -30,26 +30,25 @@ test "a shape may have holes and several parts, and pins are skipped" {
   expect drawn.depots_at(3.0, 3.0).is_empty()
 }
 
-fn mistake_in(shape: Text) -> Text {
-  _ = draw([shape]) catch e { return e.message }
-  "none"
-}
+fn draw_one(shape: Str) -> Drawing { draw([copy shape]) }
 
 test "a mistake in a shape says where it is" {
   square = "[{box(0, 0, 1, 1)}]"
-  expect mistake_in(feature("C", "heating", square))
+  expect mistake_in(draw_one, feature("C", "heating", square))
     == `"features[0].properties.depot": isn't in the list of depots`
-  expect mistake_in(feature("A", "roofs", square)).contains("properties.trade")
-  expect mistake_in(feature("A", "heating", box(0, 0, 1, 1), "LineString"))
+  expect mistake_in(draw_one, feature("A", "roofs", square)).contains("properties.trade")
+  expect mistake_in(draw_one, feature("A", "heating", box(0, 0, 1, 1), "LineString"))
     .contains("geometry.type")
-  expect mistake_in(feature("A", "heating", "[]")).contains("geometry.coordinates")
-  expect mistake_in(feature("A", "heating", "[{box(1, 1, 1, 2)}]")).contains("three different")
-  expect mistake_in(feature("A", "heating", "[{box(0, 0, 1, 91)}]")).contains("coordinates[0][2]")
-  expect mistake_in(each("null", "\{}", "[")) != "none"
+  expect mistake_in(draw_one, feature("A", "heating", "[]")).contains("geometry.coordinates")
+  expect mistake_in(draw_one, feature("A", "heating", "[{box(1, 1, 1, 2)}]"))
+    .contains("three different")
+  expect mistake_in(draw_one, feature("A", "heating", "[{box(0, 0, 1, 91)}]"))
+    .contains("coordinates[0][2]")
+  expect mistake_in(draw_one, each("null", "\{}", "[")) != "none"
 }
 
 test "a second area isn't taken for a hole, and dropped" {
-  expect mistake_in(feature("A", "heating", "[{box(0, 0, 2, 2)},{box(5, 0, 7, 2)}]"))
+  expect mistake_in(draw_one, feature("A", "heating", "[{box(0, 0, 2, 2)},{box(5, 0, 7, 2)}]"))
     .contains("geometry.coordinates[1]")
 }
 
@@ -61,9 +60,9 @@ test "a later ring cuts a hole, or the shape is refused" {
   is_nested = 3 <= min(west, south) and max(east, north) <= 7
   has_corner_inside = (3 < west < 7 or 3 < east < 7) and (3 < south < 7 or 3 < north < 7)
   if is_nested or has_corner_inside {
-    expect draw([shape]).depots_at(F64(max(west, 3)) + 0.5, F64(max(south, 3)) + 0.5).is_empty()
+    expect draw_one(shape).depots_at(F64(max(west, 3)) + 0.5, F64(max(south, 3)) + 0.5).is_empty()
   } else {
-    expect mistake_in(shape).contains("geometry.coordinates[1]")
+    expect mistake_in(draw_one, shape).contains("geometry.coordinates[1]")
   }
 }
 
@@ -87,16 +86,17 @@ test "a feature serves its ground or is refused, unless it's a pin with no radiu
   plain = feature("A", "heating", coordinates, kind)
   shape = if radius == "" { plain } else { with_radius(plain, radius) }
   if kind.ends_with("Polygon") {
-    expect draw([shape]).depots_at(1.0, 1.0) == ["A"]
+    expect draw_one(shape).depots_at(1.0, 1.0) == ["A"]
   } else if kind.ends_with("Point") and radius is "" | "null" {
-    expect draw([shape]).territories.is_empty()
+    expect draw_one(shape).territories.is_empty()
   } else {
-    expect mistake_in(shape).starts_with(`"features[0].`)
+    expect mistake_in(draw_one, shape).starts_with(`"features[0].`)
   }
 }
 
 test "a pin needs no properties, and a circle is refused without a depot or a trade" {
   pin = `{"type":"Feature","geometry":{"type":"Point","coordinates":[1,1]}`
-  expect mistake_in(pin + each("", `,"properties":null`, `,"properties":{}`) + "}") == "none"
-  expect mistake_in(pin + `,"properties":{"radius":5}}`).contains("properties.radius")
+  expect mistake_in(draw_one, pin + each("", `,"properties":null`, `,"properties":{}`) + "}")
+    == "none"
+  expect mistake_in(draw_one, pin + `,"properties":{"radius":5}}`).contains("properties.radius")
 }

@@ -1,4 +1,5 @@
 import random
+import ./samples { mistake_in }
 
 const codes: [Str] = ["01", "K1A 0B1", "K1-2", "04", "05"]
 
@@ -48,14 +49,9 @@ test "however a map is laid out, just its codes and borders are read, or it's re
   }
 }
 
-fn mistake_in(text: Str) -> Text {
-  _ = read_neighbors(text) catch e { return e.message }
-  "none"
-}
-
 test "a numbered column is named, even with no rows or no plain column of neighbors" {
   heading = "{each("neighbor", "NEIGHBOR")}{each("", " ", "_", "\u{a0}")}{each("1", "007")}"
-  expect mistake_in("postal_code;{each("neighbor;", "")} {heading}\n")
+  expect mistake_in(read_neighbors, "postal_code;{each("neighbor;", "")} {heading}\n")
     == "the first row has a column called {heading}, but {one_pair}"
 }
 
@@ -69,7 +65,7 @@ test "a code in either column may hold any punctuation but a comma, semicolon, b
   cell = "2{mark}3"
   quoted = "\"{cell.replace("\"", "\"\"")}\""
   (column, row) = each(("postal_code", "{quoted},"), ("neighbor", "1,{quoted}"))
-  expect mistake_in("postal_code,neighbor\n{row}\n")
+  expect mistake_in(read_neighbors, "postal_code,neighbor\n{row}\n")
     == if mark is ',' | ';' | '|' | '/' {
       "line 2: {column} is \"{cell}\", but {one_pair}"
     } else {

@@ -1,8 +1,9 @@
-// Builds inputs for the tests.
+// Builds inputs for the tests, and tries the readers on them.
 import ./customers { Customer }
 import ./depots { Capacity, Offers }
 import ./drawing { Placed }
 import ./geometry { Point }
+import ./sheet { Mistake }
 
 // A GeoJSON ring around the rectangle from (west, south) to (east, north).
 pub fn box(west: Int, south: Int, east: Int, north: Int) -> Text {
@@ -36,4 +37,10 @@ pub fn placed(today: Str, code: Text? = none, has_contract: Bool = false) -> Pla
 // A depot with no limit on its capacity for each letter.
 pub fn unlimited(names: Str) -> Offers {
   Map.of(names.char_list(), letter => ("{letter}", Capacity.unlimited))
+}
+
+// The message that the reader refuses the text with, or "none".
+pub fn mistake_in<T: Owned>(reader: fn(Str) -> T fails Mistake, text: Str) -> Text {
+  _ = reader(text) catch e { return e.message }
+  "none"
 }

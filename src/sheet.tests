@@ -1,4 +1,5 @@
 import random
+import ./samples { mistake_in }
 
 const separator_texts: [Str] = [",", ";", "\t", "|"]
 
@@ -40,11 +41,7 @@ test "whatever quotes stray into the notes, every row is read or the file is ref
 }
 
 fn refused_line(text: Str) -> Text {
-  _ = ids_in(text) catch e {
-    return copy e.message.cut_text(": this row spans lines and may hide another").0
-  }
-
-  "none"
+  copy mistake_in(ids_in, text).cut_text(": this row spans lines and may hide another").0
 }
 
 test "a row that spans lines may hold fewer of the file's separator than the header has" {
