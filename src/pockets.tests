@@ -1,27 +1,14 @@
-import ./drawing { Placed }
-import ./samples { placed, unlimited }
+// The maps are written as `samples.award` describes.
+import ./samples { award }
 
-// Repairs a row of codes named 0, 1, 2 and so on. Each word is a code, with a letter for each
-// customer's depot, or * for a customer who's in both A's shape and B's. Returns each code's depot,
-// and the verdicts.
+// Repairs a row of codes. Returns each code's depot, or a dash if it has none, and the verdicts.
 fn repair_row(
   row: Str,
   limits: [(Str, Int)] = [],
   max_transfers: Size = 10,
   by_hand: [(Str, Str)] = [],
 ) -> (Text, List<Verdict>) {
-  var customers = List<Placed>(), neighbors = Neighbors(), offers = unlimited("ABC")
-  words = row.words().list()
-  for at, word in words {
-    neighbors.join("{max(at - 1, 0)}", "{at}")
-    for letter in word.chars {
-      customers.push(placed("{letter}".replace("*", "AB").replace("-", ""), "{at}"))
-    }
-  }
-
-  for (depot, limit) in limits { offers[depot] = :at_most(limit) }
-
-  var repaired = Plan(customers, neighbors.codes(), offers)
+  var (repaired, neighbors) = award(row, limits: limits)
   for (code, depot) in by_hand { expect repaired.override(code, depot) is none }
   verdicts = repair(edit repaired, neighbors, max_transfers).map(ruling => ruling.verdict)
   (neighbors.codes().map(code => repaired.depot_of(code) else "-").join(""), verdicts)
@@ -43,8 +30,8 @@ test "a code that two depots cover completely may go to either, but not to a thi
 }
 
 test "a pocket that touches no main territory stays" {
-  expect repair_row("AAAAA - AAB") == ("A-A", [Verdict.leave(:no_neighbor)])
-  expect repair_row("BBBBB AAAAA - B AAB").0 == "BA-BA"
+  expect repair_row("AAAAA ? AAB") == ("A-A", [Verdict.leave(:no_neighbor)])
+  expect repair_row("BBBBB AAAAA ? B AAB").0 == "BA-BA"
 }
 
 test "the depot that serves more of the pocket takes it, unless it's full" {
@@ -68,7 +55,7 @@ test "a move reconnects the pocket behind it, which then stays" {
 }
 
 test "a move frees room for a pocket that was refused" {
-  (depots_after, verdicts) = repair_row("BBBBBB AAAAAA BBA - CCC AAAC", [("A", 10)])
+  (depots_after, verdicts) = repair_row("BBBBBB AAAAAA BBA ? CCC AAAC", [("A", 10)])
   expect depots_after == "BAA-CC" and verdicts == [Verdict.move_to("C"), :move_to("A")]
 }
 
@@ -79,7 +66,7 @@ test "a pocket with an overridden code stays whole" {
 }
 
 test "an overridden code comes before every other reason to stay" {
-  row = each("AAAAA - AAB", "AAAAA BB A", "AAAAA BB AAB")
+  row = each("AAAAA ? AAB", "AAAAA BB A", "AAAAA BB AAB")
   expect repair_row(row, [("B", 2)], each(0, 10), [("2", "A")]).1 == [Verdict.leave(:overridden)]
 }
 
