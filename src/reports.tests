@@ -29,8 +29,8 @@ fn check_overview(overview: Str, models: [Model]) {
   expect overview.lines().map(line => line.words().list().join(" ")) == expected
 }
 
-// Returns the files, once they've been checked.
-fn check_against_model(company: Company) -> List<Report> {
+// Returns the text of each report and each warning, once they've been checked.
+fn check_against_model(company: Company) -> List<Text> {
   models = Trade.all.map(trade => Model(company, trade))
   inputs = company.inputs()
   conversions = convert_all(inputs)
@@ -50,15 +50,30 @@ fn check_against_model(company: Company) -> List<Report> {
     expect rows_of(files, "gaps.csv") == models.flat_map(each => each.gap_rows())
   }
 
-  expect summary.warnings(conversions, inputs.neighbors)
+  warnings = summary.warnings(conversions, inputs.neighbors)
+  expect warnings
     == models.flat_map(each => each.depot_warnings())
       + models.flat_map(each => each.override_warnings())
       + models[0].code_warnings()
   check_overview(summary.overview(conversions), models)
-  files
+  files.map(file => file.text) + warnings
 }
 
-// Each stands for a kind of row that the random companies have to produce often.
+// Checks 1,500 companies. Each of `kinds` is part of a row or a warning that at least 100 of them
+// have to produce, or they're too tame to test it. Returns how many produced each.
+fn check_companies(company_for: fn(Int) -> Company, kinds: [Str]) -> Map<Text, Int> {
+  var company_counts = Map.of(kinds, kind => (copy kind, 0))
+  for seed in 0..1500 {
+    texts = check_against_model(company_for(seed))
+    for kind in kinds {
+      if texts.any(text => text.contains(kind)) { company_counts.increment(kind) }
+    }
+  }
+
+  expect company_counts.filter((_, count) => count < 100).is_empty()
+  company_counts
+}
+
 const kinds_of_row: [Str] = [
   ",settled,",
   ",transferred,",
@@ -86,16 +101,7 @@ const kinds_of_row: [Str] = [
 
 test "the reports, the overview and the warnings match a model" {
   set_time_limit(120s)
-  var company_counts = Map.of(kinds_of_row, kind => (copy kind, 0))
-  for seed in 0..1500 {
-    files = check_against_model(random_company(seed))
-    for kind in kinds_of_row {
-      if files.any(file => file.text.contains(kind)) { company_counts.increment(kind) }
-    }
-  }
-
-  // Otherwise the companies are too tame to test that kind.
-  expect company_counts.filter((_, count) => count < 100).is_empty()
+  company_counts = check_companies(random_company, kinds_of_row)
   expect company_counts[",pocket repair,"] >= 200
 }
 
@@ -109,18 +115,9 @@ const kinds_of_gap_row: [Str] = [
 
 test "with gaps filled, they match the model too" {
   set_time_limit(120s)
-  var company_counts = Map.of(kinds_of_gap_row, kind => (copy kind, 0))
-  for seed in 0..1500 {
-    files = check_against_model(company_with_gaps(seed))
-    for kind in kinds_of_gap_row {
-      if files.any(file => file.text.contains(kind)) { company_counts.increment(kind) }
-    }
-  }
-
-  expect company_counts.filter((_, count) => count < 100).is_empty()
+  _ = check_companies(company_with_gaps, kinds_of_gap_row)
 }
 
-// Each is part of a row or of a warning.
 const kinds_with_overrides: [Str] = [
   ",override,",
   ",it has an overridden code",
@@ -133,18 +130,7 @@ const kinds_with_overrides: [Str] = [
 
 test "with overrides, they match the model too" {
   set_time_limit(120s)
-  var company_counts = Map.of(kinds_with_overrides, kind => (copy kind, 0))
-  for seed in 0..1500 {
-    company = company_with_overrides(seed)
-    inputs = company.inputs()
-    texts = check_against_model(company).map(file => file.text)
-      + summary.warnings(convert_all(inputs), inputs.neighbors)
-    for kind in kinds_with_overrides {
-      if texts.any(text => text.contains(kind)) { company_counts.increment(kind) }
-    }
-  }
-
-  expect company_counts.filter((_, count) => count < 100).is_empty()
+  _ = check_companies(company_with_overrides, kinds_with_overrides)
 }
 
 fn reports_for(company: Company, trade: Trade) -> List<Report> {
