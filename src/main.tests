@@ -1,11 +1,64 @@
-// These tests run the real main on a simulated machine.
+// Runs the real main on a simulated machine. The tests that do so are in command/, by subject.
 import server/scenarios {
-  CommandResult, check_all_or_nothing, check_concurrent, read_file, run_command, write_file,
+  CommandResult, check_all_or_nothing, check_concurrent, main_host, read_file, run_command,
+  write_file,
 }
-import ./samples { box, collection, feature, with_radius }
+import ./input_files { InputRows }
+import ./samples { box, collection, feature }
 
-const inputs = "--shapes shapes --depots depots --customers customers --neighbors neighbors"
-const command = "{inputs} --out out"
+pub const inputs = "--shapes shapes --depots depots --customers customers --neighbors neighbors"
+pub const command = "{inputs} --out out"
+
+// Plays the scene on a machine that has the map's files, each named after its option.
+pub fn with_map(map: InputRows, scene: fn()) {
+  files = map.files()
+  scenarios.run(
+    main,
+    autostart: false,
+    files: [
+      ("shapes", files.shapes),
+      ("depots", files.depots),
+      ("customers", files.customers),
+      ("neighbors", files.neighbors),
+      ("overrides", files.overrides),
+    ],
+    scene,
+  )
+}
+
+// The test goes on twice from here: with no `out`, and with an earlier run's reports in it.
+pub fn maybe_run_earlier() {
+  if each(false, true) { expect run_command(command).exit_code == 0 }
+}
+
+// Checks that a run prints just this message, and makes, changes or removes no file or folder.
+pub fn expect_refused(arguments: Str, exit_code: Int, message: Str) {
+  before = whole_disk()
+  expect run_command(arguments) == CommandResult { exit_code, stderr: "postalize: {message}\n" }
+  expect whole_disk() == before
+}
+
+fn whole_disk() -> (Map<Text, List<u8>>, Map<Text, Bool>) {
+  main_host().edit_disk(disk => (copy disk.files, copy disk.folders))
+}
+
+// The reports that every run writes.
+pub const report_names: [Str] = [
+  "plumbing", "heating", "electrical", "changes", "exceptions", "pockets", "codes", "loads",
+]
+
+pub fn read_reports() -> List<Text?> { report_names.map(name => read_file("out/{name}.csv")) }
+
+pub fn report_lines(name: Str) -> List<Text> {
+  text = read_file("out/{name}") else panic("{name} wasn't written")
+  text.trim_prefix("\u{feff}").lines().map(line => copy line)
+}
+
+// The overview's rows that aren't all zeros, with single spaces.
+pub fn figures_in(overview: Str) -> List<Text> {
+  rows = overview.lines()[1..].map(line => line.words().list().join(" "))
+  rows.filter(row => not row.ends_with(" 0 0 0"))
+}
 
 const depot_rows = """
   depot,trade,capacity
@@ -47,11 +100,6 @@ fn with_tool(scene: fn()) {
     ],
     scene,
   )
-}
-
-fn report_lines(name: Str) -> List<Text> {
-  text = read_file("out/{name}") else panic("{name} wasn't written")
-  text.trim_prefix("\u{feff}").lines().map(line => copy line)
 }
 
 test "each trade gets a table of its codes and their depots" with scenarios {
@@ -125,12 +173,6 @@ fn plumbers_shapes() -> List<Text> {
     feature("A", "plumbing", "[{box(0, 0, 10, 2)}]"),
     feature("B", "plumbing", "[{box(8, 0, 20, 2)}]"),
   ]
-}
-
-// The overview's rows that aren't all zeros, with single spaces.
-fn figures_in(overview: Str) -> List<Text> {
-  rows = overview.lines()[1..].map(line => line.words().list().join(" "))
-  rows.filter(row => not row.ends_with(" 0 0 0"))
 }
 
 test "a code that isn't in the list of neighbors gets no depot, and covers nobody" with scenarios {
@@ -357,15 +399,6 @@ test "with --max-transfers 0, a pocket moves only if that transfers nobody" with
       "customers settled 2 0 0",
       "customers transferred 1 0 0",
     ]
-  })
-}
-
-test "a limit that isn't a whole number from 0 up exits with 2, and writes nothing" with scenarios {
-  with_tool(() => {
-    write_town([("03", 1, "yes", 11), ("03", 15, "no", 1)])
-    ran = run_command("{command} --max-transfers{each(" ten", " -1", " 1.5", " 1e3", "=", "")}")
-    expect ran.exit_code == 2 and ran.stdout == "" and ran.stderr.contains("max-transfers")
-    expect read_reports().all(report => report is none)
   })
 }
 
@@ -611,15 +644,6 @@ test "each trade is filled by itself, and only its real codes" with scenarios {
   })
 }
 
-test "--fill-gaps refuses what isn't a whole number from 0 up, and writes nothing" with scenarios {
-  with_tool(() => {
-    write_false_pocket()
-    ran = run_command("{command} --fill-gaps{each(" ten", " -1", " +5", " 1.5", " 1e3", "=", "")}")
-    expect ran.exit_code == 2 and ran.stdout == "" and ran.stderr.contains("--fill-gaps")
-    expect read_reports().all(report => report is none)
-  })
-}
-
 // Replaces the inputs. For plumbing, A covers longitudes 0 to 4 and B covers 3 to 8, with no limit
 // on their capacity.
 fn write_override_map(groups: [(Str, Int, Str, Int)], borders: Str) {
@@ -779,29 +803,6 @@ test "an override that would break a rule is skipped as if it weren't there" wit
   })
 }
 
-test "a mistake in the overrides names its line, and nothing is written" with scenarios {
-  with_tool(() => {
-    write_disputed_code()
-    write_file("depots", "depot,trade,capacity\nA,plumbing,\nB,plumbing,\nB,heating,\n")
-    (rows, mistake) = each(
-      ("plumbing,02,B heating,02,B plumbing,02,B", "line 4: 02 is listed twice for plumbing"),
-      ("plumbing,77,A plumbing,77,B", "line 3: 77 is listed twice for plumbing"),
-      ("plumbing,02,Zed", "line 2: Zed isn't in the list of depots"),
-      ("plumbing,02,B plumbing,03,", "line 3: depot is blank"),
-    )
-    expect run_with_overrides(rows)
-      == CommandResult { exit_code: 1, stderr: "postalize: overrides: {mistake}\n" }
-    expect read_reports().all(report => report is none)
-  })
-}
-
-test "a missing file of overrides exits with 2" with scenarios {
-  with_tool(() => {
-    expect run_command("{command} --overrides x")
-      == CommandResult { exit_code: 2, stderr: "postalize: x: no such file or folder\n" }
-  })
-}
-
 // It has the right columns, and its header still makes it look like a report.
 test "an edited codes.csv isn't replaced while it's the file of overrides" with scenarios {
   with_tool(() => {
@@ -905,15 +906,6 @@ test "the lists are made safe for a spreadsheet, and the tables are spelled exac
   })
 }
 
-test "an input that isn't UTF-8 is a mistake, and nothing is written" with scenarios {
-  with_tool(() => {
-    latin1: List<u8> = [0xe9]
-    write_file("customers", concat([customer_rows, "\nzo", latin1, ",heating,01,1,1,yes"]))
-    expect run_command(command).exit_code == 1
-    expect read_file("out/heating.csv") is none
-  })
-}
-
 test "a second run replaces the reports, unless its input has a mistake" with scenarios {
   with_tool(() => {
     expect run_command(command).exit_code == 0
@@ -970,12 +962,6 @@ test "someone's own gaps.csv is left alone, with or without --fill-gaps" with sc
   })
 }
 
-const report_names: [Str] = [
-  "plumbing", "heating", "electrical", "changes", "exceptions", "pockets", "codes", "loads",
-]
-
-fn read_reports() -> List<Text?> { report_names.map(name => read_file("out/{name}.csv")) }
-
 test "nothing is replaced if any report's name is on a file that isn't that report" with scenarios {
   with_tool(() => {
     expect run_command(command).exit_code == 0
@@ -1004,14 +990,6 @@ test "an input isn't overwritten, even if it's named like a report" with scenari
     expect read_file("out/heating.csv") == text
     expect run_command("{inputs} --out depots").exit_code == 2
     expect read_file("depots") == depot_rows
-  })
-}
-
-test "a missing file or option exits with 2" with scenarios {
-  with_tool(() => {
-    expect run_command(command.replace("--shapes shapes", "--shapes x"))
-      == CommandResult { exit_code: 2, stderr: "postalize: x: no such file or folder\n" }
-    expect run_command(inputs).exit_code == 2
   })
 }
 
@@ -1055,152 +1033,5 @@ test "two runs at once don't mix their reports" with scenarios {
     check_concurrent(command, command.replace("--depots depots", "--depots other"), busy: [
       "it's busy",
     ])
-  })
-}
-
-// Checks that a run stops with this message, and that it saves nothing, with or without an earlier
-// run's reports in the folder. `spoil` changes the inputs.
-fn expect_refused(options: Str, exit_code: Int, message: Str, spoil: fn()) {
-  if each(false, true) { expect run_command(command).exit_code == 0 }
-  before = read_reports()
-  spoil()
-  ran = run_command("{command}{options}")
-  expect ran == CommandResult { exit_code, stderr: "postalize: {message}\n" }
-  expect read_reports() == before
-}
-
-const hidden_row =
-  "this row spans lines and may hide another, so look for a stray \" such as a ditto mark"
-
-fn write_noted_customers(rows: Str) {
-  write_file("customers", "customer,trade,postal_code,latitude,longitude,contract,note\n{rows}")
-}
-
-test "ditto marks can't hide a customer" with scenarios {
-  with_tool(() => {
-    write_disputed_code()
-    expect_refused("", 1, "customers: line 3: {hidden_row}", () => {
-      write_noted_customers(
-        "a,plumbing,01,1,1,yes,side door\nb,plumbing,01,1,1,yes,\"\nc,plumbing,99,1,1,yes,\"\n"
-      )
-    })
-  })
-}
-
-test "ditto marks can't hide an override" with scenarios {
-  with_tool(() => {
-    write_disputed_code()
-    expect_refused(" --overrides overrides", 1, "overrides: line 2: {hidden_row}", () => {
-      write_file("overrides", "trade;note;postal_code;depot\nplumbing;\";03;A\nplumbing;\";04;B\n")
-    })
-  })
-}
-
-test "a note may span lines, with one separator fewer than the header" with scenarios {
-  with_tool(() => {
-    write_plumbers([], "01,\n")
-    write_noted_customers(
-      "c1,plumbing,01,1,1,yes,\"Gate, yard, shed,\nthen left, up, in\"\nc2,plumbing,99,1,1,yes,\n"
-    )
-    ran = run_command(command)
-    expect ran.exit_code == 0
-    expect ran.stderr == "postalize: warning: 99 isn't in the list of neighbors\n"
-    expect report_lines("plumbing.csv")[1..] == ["01,A"]
-    expect report_lines("exceptions.csv")[1..]
-      == ["plumbing,c2,99,A,postal code isn't in the list of neighbors"]
-    expect figures_in(ran.stdout) == [
-      "codes assigned 1 0 0",
-      "customers kept 1 0 0",
-      "customers lost 1 0 0",
-      "contract exceptions 1 0 0",
-    ]
-  })
-}
-
-fn given_twice(option: Str) -> Text { "{option} was given twice (see --help)" }
-
-test "a second file of overrides doesn't silently replace the first" with scenarios {
-  with_tool(() => {
-    write_disputed_code()
-    expect_refused(" --overrides a.csv --overrides b.csv", 2, given_twice("--overrides"), () => {
-      write_file("a.csv", "trade,postal_code,depot\nplumbing,03,A\n")
-      write_file("b.csv", "trade,postal_code,depot\nplumbing,04,B\n")
-    })
-  })
-}
-
-test "no option may be given twice, even with the same value" with scenarios {
-  with_tool(() => {
-    optional = " --max-transfers 1 --fill-gaps 1 --overrides overrides"
-    words = "{command}{optional}".words().list()
-    at = 2 * each(0..words.size / 2)
-    again = "{words[at]}{each(" ", "=")}{words[at + 1]}"
-    expect_refused("{optional} {again}", 2, given_twice(words[at]), () => {
-      write_file("overrides", "trade,postal_code,depot\n")
-    })
-  })
-}
-
-fn pin_with_radius(radius: Str) -> Text {
-  with_radius(feature("B", "plumbing", "[2,1]", "Point"), radius)
-}
-
-test "a territory that's drawn as a circle isn't skipped as a pin" with scenarios {
-  with_tool(() => {
-    write_disputed_code()
-    message =
-      `shapes: "features[2].properties.radius": makes this pin a circle, so draw it as a polygon`
-    expect_refused("", 1, message, () => {
-      write_file("shapes", collection(plumbers_shapes() + [pin_with_radius("150000")]))
-    })
-  })
-}
-
-const one_pair = "but each row takes one pair of codes, or a code and a blank neighbor"
-
-test "a second column of neighbors isn't ignored" with scenarios {
-  with_tool(() => {
-    write_disputed_code()
-    expect_refused(
-      "",
-      1,
-      "neighbors: the first row has a column called neighbor2, {one_pair}",
-      () => {
-        write_file("neighbors", "postal_code,neighbor,neighbor2\n01,02,03\n02,03,\n")
-      },
-    )
-  })
-}
-
-test "a list of neighbors in one cell isn't taken for a code, and nor is N/A" with scenarios {
-  with_tool(() => {
-    write_disputed_code()
-    cell = each("03, 04", "N/A")
-    expect_refused(
-      " --fill-gaps 5",
-      1,
-      "neighbors: line 3: neighbor is \"{cell}\", {one_pair}",
-      () => {
-        write_file("neighbors", "postal_code,neighbor\n01,02\n02,\"{cell}\"\n")
-      },
-    )
-  })
-}
-
-test "codes may have spaces and hyphens, and other columns and plain pins are ignored"
-    with scenarios {
-  with_tool(() => {
-    write_plumbers(plumbing_rows([("K1A 0B1", 1, "no", 2), ("K1-2", 15, "no", 2)]), "")
-    write_file("shapes", collection(plumbers_shapes() + [pin_with_radius("null")]))
-    write_file(
-      "neighbors",
-      "postal_code,neighbor,neighbor_name\nK1A 0B1,K1-2,\"Hill, north/east\"\n",
-    )
-    ran = run_command(command)
-    expect ran.exit_code == 0 and ran.stderr == ""
-    expect report_lines("plumbing.csv")[1..] == ["K1-2,B", "K1A 0B1,A"]
-    expect Set.of(report_lines("codes.csv")[1..].map(line => copy line.split(',').list()[1]))
-      == Set.of(["K1-2", "K1A 0B1"])
-    expect figures_in(ran.stdout) == ["codes assigned 2 0 0", "customers kept 4 0 0"]
   })
 }
