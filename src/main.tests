@@ -1,8 +1,5 @@
 // Runs the real main on a simulated machine. The tests that do so are in command/, by subject.
-import server/scenarios {
-  CommandResult, check_all_or_nothing, check_concurrent, main_host, read_file, run_command,
-  write_file,
-}
+import server/scenarios { CommandResult, main_host, read_file, run_command, write_file }
 import ./input_files { InputRows }
 import ./samples { box, collection, feature }
 
@@ -38,8 +35,9 @@ pub fn expect_refused(arguments: Str, exit_code: Int, message: Str) {
   expect whole_disk() == before
 }
 
-fn whole_disk() -> (Map<Text, List<u8>>, Map<Text, Bool>) {
-  main_host().edit_disk(disk => (copy disk.files, copy disk.folders))
+// Each file's contents, and the names in the working folder, since `out` may be there and be empty.
+fn whole_disk() -> (Map<Text, List<u8>>, List<Text>) {
+  (main_host().edit_disk(disk => copy disk.files), io.list_names("."))
 }
 
 // The reports that every run writes.
@@ -52,6 +50,11 @@ pub fn read_reports() -> List<Text?> { report_names.map(name => read_file("out/{
 pub fn report_lines(name: Str) -> List<Text> {
   text = read_file("out/{name}") else panic("{name} wasn't written")
   text.trim_prefix("\u{feff}").lines().map(line => copy line)
+}
+
+// One trade's rows of gaps.csv, without their first cell.
+pub fn gap_rows(trade: Str) -> List<Text> {
+  report_lines("gaps.csv").filter_map(line => copy try line.strip_prefix("{trade},"))
 }
 
 // The overview's rows that aren't all zeros, with single spaces.
@@ -411,11 +414,6 @@ fn write_gap_map(groups: [(Str, Int, Str, Int)], borders: Str) {
 
 fn square(depot: Str, west: Int, trade: Str = "plumbing") -> Text {
   feature(depot, trade, "[{box(west, 0, west + 2, 2)}]")
-}
-
-// One trade's rows of gaps.csv, without their first cell.
-fn gap_rows(trade: Str) -> List<Text> {
-  report_lines("gaps.csv").filter_map(line => copy try line.strip_prefix("{trade},"))
 }
 
 // A row of seven codes, where the hole at 02 makes a pocket of A's 03.
@@ -803,20 +801,6 @@ test "an override that would break a rule is skipped as if it weren't there" wit
   })
 }
 
-// It has the right columns, and its header still makes it look like a report.
-test "an edited codes.csv isn't replaced while it's the file of overrides" with scenarios {
-  with_tool(() => {
-    write_disputed_code()
-    expect run_command(command).exit_code == 0
-    edited = "\u{feff}{report_lines("codes.csv")[0]}\r\nplumbing,02,B,,,\r\n"
-    write_file("out/codes.csv", edited)
-    message = "postalize: out holds out/codes.csv, so give --out a folder of its own\n"
-    expect run_command("{command} --overrides out/codes.csv")
-      == CommandResult { exit_code: 2, stderr: message }
-    expect read_file("out/codes.csv") == edited
-  })
-}
-
 test "every code is listed with its counts and the basis of its award" with scenarios {
   with_tool(() => {
     add_pocket()
@@ -903,135 +887,5 @@ test "the lists are made safe for a spreadsheet, and the tables are spelled exac
       expect text.starts_with("\u{feff}trade,")
       expect text.contains("'=East") and text.count("=East") == text.count("'=East")
     }
-  })
-}
-
-test "a second run replaces the reports, unless its input has a mistake" with scenarios {
-  with_tool(() => {
-    expect run_command(command).exit_code == 0
-    write_file("depots", "depot,trade,capacity\nWest,plumbing,\nEast,,\n")
-    expect run_command(command).exit_code == 0
-    expect report_lines("plumbing.csv") == ["postal_code,depot", "01,West", "02,West"]
-
-    write_file("depots", "depot,trade,capacity\n,plumbing,\n")
-    expect run_command(command)
-      == CommandResult { exit_code: 1, stderr: "postalize: depots: line 2: depot is blank\n" }
-    expect report_lines("plumbing.csv") == ["postal_code,depot", "01,West", "02,West"]
-  })
-}
-
-test "a folder that holds something else is left alone" with scenarios {
-  with_tool(() => {
-    expect run_command(command).exit_code == 0
-    write_file("out/notes.txt", "mine")
-    message = "postalize: out holds notes.txt, so give --out a folder of its own\n"
-    expect run_command(command) == CommandResult { exit_code: 2, stderr: message }
-    expect read_file("out/notes.txt") == "mine"
-  })
-}
-
-test "someone's own file isn't overwritten just because it's named like a report" with scenarios {
-  with_tool(() => {
-    write_file("out/plumbing.csv", "part,price\ntap,12\n")
-    expect run_command(command).exit_code == 2
-    expect read_file("out/plumbing.csv") == "part,price\ntap,12\n"
-  })
-}
-
-test "a later run replaces gaps.csv, or removes it if it has no --fill-gaps" with scenarios {
-  with_tool(() => {
-    expect run_command(command).exit_code == 0
-    unfilled = read_reports()
-    expect run_command("{command} --fill-gaps 0").exit_code == 0
-    expect run_command("{command} --fill-gaps 1").exit_code == 0
-    expect gap_rows("plumbing") == ["03,1,1,,no neighboring depot has room"]
-    expect run_command(command).exit_code == 0
-    expect read_file("out/gaps.csv") is none and read_reports() == unfilled
-  })
-}
-
-test "someone's own gaps.csv is left alone, with or without --fill-gaps" with scenarios {
-  with_tool(() => {
-    expect run_command(command).exit_code == 0
-    mine = each("", "postal_code,depot\r\n03,East\r\n")
-    write_file("out/gaps.csv", mine)
-    message = "postalize: out holds gaps.csv, so give --out a folder of its own\n"
-    expect run_command("{command}{each("", " --fill-gaps 1")}")
-      == CommandResult { exit_code: 2, stderr: message }
-    expect read_file("out/gaps.csv") == mine
-  })
-}
-
-test "nothing is replaced if any report's name is on a file that isn't that report" with scenarios {
-  with_tool(() => {
-    expect run_command(command).exit_code == 0
-    name = "{each(report_names)}.csv"
-    report = read_file("out/{name}") else panic("{name} wasn't written")
-    other = read_file(if name == "codes.csv" { "out/loads.csv" } else { "out/codes.csv" })
-      else panic("a run writes every report")
-    with_notes = report.replace("\r\n", ",note\r\n")
-    write_file("out/{name}", each("", "mine", customer_rows, other, with_notes))
-    before = read_reports()
-    message = "postalize: out holds {name}, so give --out a folder of its own\n"
-    expect run_command(command) == CommandResult { exit_code: 2, stderr: message }
-    expect read_reports() == before
-  })
-}
-
-test "an input isn't overwritten, even if it's named like a report" with scenarios {
-  with_tool(() => {
-    expect run_command(command).exit_code == 0
-    input = each("shapes", "depots", "customers", "neighbors")
-    text = read_file(input) else panic("with_tool writes each input")
-    write_file("out/heating.csv", text)
-    message = "postalize: out holds out/heating.csv, so give --out a folder of its own\n"
-    expect run_command(command.replace("--{input} {input}", "--{input} out/heating.csv"))
-      == CommandResult { exit_code: 2, stderr: message }
-    expect read_file("out/heating.csv") == text
-    expect run_command("{inputs} --out depots").exit_code == 2
-    expect read_file("depots") == depot_rows
-  })
-}
-
-test "reports that can't be saved exit with 3" with scenarios {
-  with_tool(() => {
-    stderr = "postalize: the reports couldn't be saved in a/b: no such file or folder\n"
-    expect run_command("{inputs} --out a/b") == CommandResult { exit_code: 3, stderr }
-  })
-}
-
-test "whatever fails, the reports are all old or all new" with scenarios {
-  set_time_limit(120s)
-  with_tool(() => {
-    if each(true, false) { expect run_command(command).exit_code == 0 }
-    write_file("depots", "depot,trade,capacity\nEast,plumbing,\nEast,heating,\nWest,,\n")
-    check_all_or_nothing(command)
-  })
-}
-
-test "whatever fails, gaps.csv stays with its own run's reports" with scenarios {
-  set_time_limit(120s)
-  with_tool(() => {
-    write_false_pocket()
-    expect run_command("{command} --fill-gaps 2").exit_code == 0
-    check_all_or_nothing(command)
-  })
-}
-
-test "a run with --fill-gaps and one without don't mix their reports" with scenarios {
-  with_tool(() => {
-    write_false_pocket()
-    check_concurrent(command, "{command} --fill-gaps 2", busy: ["it's busy"])
-  })
-}
-
-test "two runs at once don't mix their reports" with scenarios {
-  with_tool(() => {
-    write_file("other", "depot,trade,capacity\nEast,plumbing,\nEast,heating,\nWest,,\n")
-
-    // A run refuses to save while another is saving to the same folder.
-    check_concurrent(command, command.replace("--depots depots", "--depots other"), busy: [
-      "it's busy",
-    ])
   })
 }

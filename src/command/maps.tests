@@ -73,6 +73,20 @@ pub fn disputed_code() -> InputRows {
   )
 }
 
+// A row of seven codes, where the hole at 02 makes a pocket of A's 03. The last three are a gap.
+pub fn false_pocket() -> InputRows {
+  map_of(
+    customers: [
+      group(4, "01", :in_a),
+      group(2, "03", :in_a),
+      group(1, "03", :in_b),
+      group(2, "04", :in_b),
+      group(1, "07", :outside, has_contract: true),
+    ],
+    neighbors: ["01,02", "02,03", "03,04", "04,05", "05,06", "06,07"],
+  )
+}
+
 // It has a customer of every kind. Flo and Gus are north of every shape, and East has a shape for
 // heating, which it doesn't offer.
 pub fn west_and_east() -> InputRows {
