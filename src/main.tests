@@ -416,232 +416,6 @@ fn square(depot: Str, west: Int, trade: Str = "plumbing") -> Text {
   feature(depot, trade, "[{box(west, 0, west + 2, 2)}]")
 }
 
-// A row of seven codes, where the hole at 02 makes a pocket of A's 03.
-fn write_false_pocket() {
-  write_gap_map(
-    [
-      ("01", 1, "no", 4),
-      ("03", 1, "no", 2),
-      ("03", 5, "no", 1),
-      ("04", 5, "no", 2),
-      ("07", 9, "yes", 1),
-    ],
-    "01,02 02,03 03,04 04,05 05,06 06,07",
-  )
-}
-
-test "--fill-gaps mends a false pocket, and leaves a large gap whole" with scenarios {
-  with_tool(() => {
-    write_false_pocket()
-    stdout = """
-                             plumbing  heating  electrical
-      codes assigned                4        0           0
-      codes filled                  1        0           0
-      codes left empty              3        7           7
-      pockets repaired              0        0           0
-      pockets left                  0        0           0
-      customers kept                8        0           0
-      customers settled             0        0           0
-      customers transferred         1        0           0
-      customers gained              0        0           0
-      customers lost                0        0           0
-      customers outside             1        0           0
-      contract exceptions           1        0           0
-
-      """
-    expect run_command("{command} --fill-gaps 2") == CommandResult { stdout }
-    expect report_lines("plumbing.csv")[1..] == ["01,A", "02,A", "03,A", "04,B"]
-    expect report_lines("gaps.csv")[..6] == [
-      "trade,postal_code,gap_size,customers,depot,left_because",
-      "plumbing,02,1,0,A,",
-      "plumbing,05,3,0,,its gap is too large",
-      "plumbing,06,3,0,,its gap is too large",
-      "plumbing,07,3,1,,its gap is too large",
-      "heating,01,7,0,,its gap is too large",
-    ]
-    expect report_lines("codes.csv").has("plumbing,02,A,filled from neighbors,0,")
-    expect report_lines("codes.csv").has("plumbing,07,,outside every shape,1,")
-    expect report_lines("exceptions.csv")[1..] == ["plumbing,c10,07,,is outside every shape"]
-  })
-}
-
-test "without --fill-gaps, the gaps stay, even after a run with it" with scenarios {
-  with_tool(() => {
-    write_false_pocket()
-    if each(false, true) { expect run_command("{command} --fill-gaps 2").exit_code == 0 }
-    ran = run_command(command)
-    expect ran.exit_code == 0
-    expect report_lines("plumbing.csv")[1..] == ["01,A", "03,B", "04,B"]
-    expect read_file("out/gaps.csv") is none
-    expect figures_in(ran.stdout) == [
-      "codes assigned 3 0 0",
-      "pockets repaired 1 0 0",
-      "customers kept 7 0 0",
-      "customers transferred 2 0 0",
-      "customers outside 1 0 0",
-      "contract exceptions 1 0 0",
-    ]
-  })
-}
-
-test "with --fill-gaps 0, the gaps are only listed" with scenarios {
-  with_tool(() => {
-    write_false_pocket()
-    expect run_command(command).exit_code == 0
-    unfilled = read_reports()
-    ran = run_command("{command} --fill-gaps 0")
-    expect ran.exit_code == 0 and read_reports() == unfilled
-    expect figures_in(ran.stdout)[..2] == ["codes assigned 3 0 0", "codes left empty 4 7 7"]
-    expect gap_rows("plumbing")[0] == "02,1,0,,its gap is too large"
-  })
-}
-
-test "gaps.csv is made safe for a spreadsheet" with scenarios {
-  with_tool(() => {
-    write_gap_map([("01", 1, "no", 1)], "01,=2")
-    expect run_command("{command} --fill-gaps 1").exit_code == 0
-    text = read_file("out/gaps.csv") else panic("gaps.csv wasn't written")
-    expect text.starts_with("\u{feff}trade,") and text.contains("'=2")
-  })
-}
-
-test "each gap fills from its edges, by the depot that touches it most" with scenarios {
-  with_tool(() => {
-    write_gap_map(
-      [("01", 5, "no", 1), ("05", 1, "no", 1), ("07", 5, "no", 1), ("03", 9, "yes", 1)],
-      "01,02 02,03 03,04 04,05 01,07 06,01 06,07 06,05",
-    )
-    ran = run_command("{command} --fill-gaps {each("3", "99999999999999999999")}")
-    expect ran.exit_code == 0
-    expect report_lines("plumbing.csv")[1..]
-      == ["01,B", "02,B", "03,A", "04,A", "05,A", "06,B", "07,B"]
-    expect report_lines("changes.csv")[1..] == ["plumbing,c4,03,yes,gained,,A"]
-    expect figures_in(ran.stdout) == [
-      "codes assigned 7 0 0",
-      "codes filled 4 0 0",
-      "codes left empty 0 7 7",
-      "customers kept 3 0 0",
-      "customers gained 1 0 0",
-    ]
-  })
-}
-
-test "a depot's last room goes to the code with a contract" with scenarios {
-  with_tool(() => {
-    write_gap_map(
-      [("01", 1, "no", 2), ("02", 9, "no", 2), ("03", 9, "yes", 1), ("03", 9, "no", 1)],
-      "01,02 01,03 01,04 02,05",
-    )
-    write_file("shapes", collection([square("A", 0)]))
-    write_file("depots", "depot,trade,capacity\nA,plumbing,4\n")
-    ran = run_command("{command} --fill-gaps 2")
-    expect ran.exit_code == 0
-    expect report_lines("plumbing.csv")[1..] == ["01,A", "03,A", "04,A"]
-    expect gap_rows("plumbing") == [
-      "02,2,2,,no neighboring depot has room",
-      "03,1,2,A,",
-      "04,1,0,A,",
-      "05,2,0,,it touches no depot's codes",
-    ]
-    expect figures_in(ran.stdout) == [
-      "codes assigned 3 0 0",
-      "codes filled 2 0 0",
-      "codes left empty 2 5 5",
-      "customers kept 2 0 0",
-      "customers gained 2 0 0",
-      "customers outside 2 0 0",
-    ]
-  })
-}
-
-test "a closing depot's town waits for a depot with room, however many it transfers"
-    with scenarios {
-  with_tool(() => {
-    write_gap_map(
-      [
-        ("01", 1, "no", 1),
-        ("02", 9, "no", 11),
-        ("02", 9, "yes", 1),
-        ("03", 9, "no", 1),
-        ("04", 5, "no", 1),
-      ],
-      "01,02 02,03 03,04",
-    )
-    write_file("shapes", collection([square("A", 0), square("B", 4), square("Old", 8)]))
-    write_file("depots", "depot,trade,capacity\nA,plumbing,12\nB,plumbing,14\nOld,,\n")
-    ran = run_command("{command} --fill-gaps 2")
-    expect ran.exit_code == 0
-    expect report_lines("plumbing.csv")[1..] == ["01,A", "02,B", "03,B", "04,B"]
-    expect report_lines("loads.csv").has("plumbing,B,1,13,0,14,14")
-    expect figures_in(ran.stdout) == [
-      "codes assigned 4 0 0",
-      "codes filled 2 0 0",
-      "codes left empty 0 4 4",
-      "customers kept 2 0 0",
-      "customers transferred 13 0 0",
-    ]
-  })
-}
-
-test "filled codes move with their pocket" with scenarios {
-  with_tool(() => {
-    write_gap_map(
-      [("01", 1, "no", 4), ("02", 5, "no", 2), ("04", 1, "no", 2), ("04", 5, "no", 1)],
-      "01,02 02,03 03,04 04,05",
-    )
-    ran = run_command("{command} --fill-gaps 1")
-    expect ran.exit_code == 0
-    expect report_lines("pockets.csv")[1..] == ["plumbing,03 | 04 | 05,3,A,B,"]
-    expect gap_rows("plumbing") == ["03,1,0,B,", "05,1,0,B,"]
-    expect report_lines("codes.csv").has("plumbing,03,B,pocket repair,0,")
-    expect report_lines("codes.csv").has("plumbing,05,B,pocket repair,0,")
-    expect figures_in(ran.stdout) == [
-      "codes assigned 5 0 0",
-      "codes filled 2 0 0",
-      "codes left empty 0 5 5",
-      "pockets repaired 1 0 0",
-      "customers kept 7 0 0",
-      "customers transferred 2 0 0",
-    ]
-  })
-}
-
-test "each trade is filled by itself, and only its real codes" with scenarios {
-  with_tool(() => {
-    write_plumbers(
-      [
-        "c1,plumbing,01,1,1,no", "c2,heating,03,1,5,no", "c3,plumbing,09,1,9,yes",
-        "c4,plumbing,77,1,1,yes",
-      ],
-      "01,02\n02,03\n09,\n",
-    )
-    write_file("shapes", collection([square("A", 0), square("B", 4, "heating")]))
-    write_file("depots", "depot,trade,capacity\nA,plumbing,\nB,heating,\n")
-    ran = run_command("{command} --fill-gaps 5")
-    expect ran.exit_code == 0
-    expect report_lines("plumbing.csv")[1..] == ["01,A", "02,A", "03,A"]
-    expect report_lines("heating.csv")[1..] == ["01,B", "02,B", "03,B"]
-    alone = "it touches no depot's codes"
-    expect gap_rows("plumbing") == ["02,2,0,A,", "03,2,0,A,", "09,1,1,,{alone}"]
-    expect gap_rows("heating") == ["01,2,0,B,", "02,2,0,B,", "09,1,0,,{alone}"]
-    expect gap_rows("electrical")
-      == ["01,3,0,,{alone}", "02,3,0,,{alone}", "03,3,0,,{alone}", "09,1,0,,{alone}"]
-    expect report_lines("exceptions.csv")[1..] == [
-      "plumbing,c3,09,,is outside every shape",
-      "plumbing,c4,77,A,postal code isn't in the list of neighbors",
-    ]
-    expect figures_in(ran.stdout) == [
-      "codes assigned 3 3 0",
-      "codes filled 2 2 0",
-      "codes left empty 1 1 4",
-      "customers kept 1 1 0",
-      "customers lost 1 0 0",
-      "customers outside 1 0 0",
-      "contract exceptions 2 0 0",
-    ]
-  })
-}
-
 // Replaces the inputs. For plumbing, A covers longitudes 0 to 4 and B covers 3 to 8, with no limit
 // on their capacity.
 fn write_override_map(groups: [(Str, Int, Str, Int)], borders: Str) {

@@ -24,6 +24,7 @@ pub table Place | longitude: Int {
   in_a          | 1
   in_a_and_b    | 5
   in_b          | 8
+  in_c          | 13
   outside       | 30
 }
 
