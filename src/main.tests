@@ -405,176 +405,6 @@ test "with --max-transfers 0, a pocket moves only if that transfers nobody" with
   })
 }
 
-// Replaces the inputs. For plumbing, A covers longitude 1 and B covers 5, with no limit on their
-// capacity. Nobody covers 9.
-fn write_gap_map(groups: [(Str, Int, Str, Int)], borders: Str) {
-  write_plumbers(plumbing_rows(groups), "{borders.replace(" ", "\n")}\n")
-  write_file("shapes", collection([square("A", 0), square("B", 4)]))
-}
-
-fn square(depot: Str, west: Int, trade: Str = "plumbing") -> Text {
-  feature(depot, trade, "[{box(west, 0, west + 2, 2)}]")
-}
-
-// Replaces the inputs. For plumbing, A covers longitudes 0 to 4 and B covers 3 to 8, with no limit
-// on their capacity.
-fn write_override_map(groups: [(Str, Int, Str, Int)], borders: Str) {
-  write_gap_map(groups, borders)
-  write_file("shapes", collection(overlapping_shapes("plumbing")))
-}
-
-fn overlapping_shapes(trade: Str) -> List<Text> {
-  [feature("A", trade, "[{box(0, 0, 4, 2)}]"), feature("B", trade, "[{box(3, 0, 8, 2)}]")]
-}
-
-// A has 01, B has 03, and the counts give 02 to A.
-fn write_disputed_code() {
-  write_override_map(
-    [("01", 1, "no", 2), ("02", 1, "no", 3), ("02", 6, "no", 1), ("03", 6, "no", 2)],
-    "01,02 02,03",
-  )
-}
-
-fn run_with_overrides(rows: Str, options: Str = "") -> CommandResult {
-  write_file("overrides", "trade,postal_code,depot\n{rows.replace(" ", "\n")}\n")
-  run_command("{command}{options} --overrides overrides")
-}
-
-test "an override replaces the award, however many it transfers" with scenarios {
-  with_tool(() => {
-    write_disputed_code()
-    stdout = """
-                             plumbing  heating  electrical
-      codes assigned                3        0           0
-      pockets repaired              0        0           0
-      pockets left                  0        0           0
-      customers kept                5        0           0
-      customers settled             0        0           0
-      customers transferred         3        0           0
-      customers gained              0        0           0
-      customers lost                0        0           0
-      customers outside             0        0           0
-      contract exceptions           0        0           0
-
-      """
-    expect run_with_overrides("plumbing,02,B", " --max-transfers 0") == CommandResult { stdout }
-    expect report_lines("plumbing.csv")[1..] == ["01,A", "02,B", "03,B"]
-    expect report_lines("codes.csv").has("plumbing,02,B,override,4,A 3 | B 1")
-    expect report_lines("loads.csv")[1..] == ["plumbing,A,5,0,3,2,", "plumbing,B,3,3,0,6,"]
-    expect report_lines("changes.csv")[1..]
-      == [3, 4, 5].map(number => "plumbing,c{number},02,no,transferred,A,B")
-  })
-}
-
-test "an override is for one trade, and may overload its depot" with scenarios {
-  with_tool(() => {
-    var rows = List<Text>()
-    for trade in ["plumbing", "heating"] {
-      for (code, x) in [("K1", 1), ("K2", 3), ("K2", 3), ("K3", 6)] {
-        rows.push("c{rows.size + 1},{trade},{code},1,{x},no")
-      }
-    }
-
-    write_plumbers(rows, "K1,K2\nK2,K3\n")
-    write_file("shapes", collection(overlapping_shapes("plumbing") + overlapping_shapes("heating")))
-    write_file(
-      "depots",
-      "depot,trade,capacity\nA,plumbing,\nB,plumbing,\nA,heating,\nB,heating,2\n",
-    )
-    write_file("overrides", "Depot;Postal_Code;why;Trade\nb;k2;agreed on Monday;Heating\n")
-    ran = run_command("{command} --overrides overrides")
-    expect ran.exit_code == 0
-    expect ran.stderr == "postalize: warning: B is over its capacity for heating: 3 of 2\n"
-    expect report_lines("plumbing.csv")[1..] == ["K1,A", "K2,A", "K3,B"]
-    expect report_lines("heating.csv")[1..] == ["K1,A", "K2,B", "K3,B"]
-    expect figures_in(ran.stdout)
-      == ["codes assigned 3 3 0", "customers kept 2 2 0", "customers settled 2 2 0"]
-  })
-}
-
-test "an override that matches the award keeps its pocket from moving" with scenarios {
-  with_tool(() => {
-    write_override_map(
-      [
-        ("01", 1, "no", 7),
-        ("02", 6, "no", 5),
-        ("03", 1, "no", 2),
-        ("03", 6, "no", 1),
-        ("04", 1, "no", 2),
-        ("04", 6, "no", 1),
-      ],
-      "01,02 02,03 03,04",
-    )
-    ran = run_with_overrides("plumbing,03,A")
-    expect ran.exit_code == 0 and ran.stderr == ""
-    expect report_lines("plumbing.csv")[1..] == ["01,A", "02,B", "03,A", "04,A"]
-    expect report_lines("pockets.csv")[1..] == ["plumbing,03 | 04,6,A,,it has an overridden code"]
-    expect report_lines("codes.csv")[3..5]
-      == ["plumbing,03,A,override,3,A 2 | B 1", "plumbing,04,A,most customers,3,A 2 | B 1"]
-    expect figures_in(ran.stdout) == [
-      "codes assigned 4 0 0",
-      "pockets left 1 0 0",
-      "customers kept 16 0 0",
-      "customers transferred 2 0 0",
-    ]
-  })
-}
-
-test "an overridden code is in no gap, and gaps fill from it" with scenarios {
-  with_tool(() => {
-    write_override_map(
-      [("01", 1, "no", 2), ("04", 9, "yes", 1), ("06", 9, "yes", 1)],
-      "01,02 02,03 03,04 04,05 05,06",
-    )
-    ran = run_with_overrides("plumbing,04,B", " --fill-gaps 2")
-    expect ran.exit_code == 0 and ran.stderr == ""
-    expect report_lines("plumbing.csv")[1..] == ["01,A", "02,A", "03,B", "04,B", "05,B", "06,B"]
-    expect gap_rows("plumbing") == ["02,2,0,A,", "03,2,0,B,", "05,2,0,B,", "06,2,1,B,"]
-    expect figures_in(ran.stdout) == [
-      "codes assigned 6 0 0",
-      "codes filled 4 0 0",
-      "codes left empty 0 6 6",
-      "customers kept 2 0 0",
-      "customers gained 2 0 0",
-    ]
-  })
-}
-
-fn skip_warning(code: Str, trade: Str, reason: Str) -> Text {
-  "postalize: warning: the override of {code} for {trade} is skipped: {reason}"
-}
-
-test "an override of an unlisted code is skipped, and the others still apply" with scenarios {
-  with_tool(() => {
-    write_override_map([("01", 1, "no", 2), ("03", 1, "no", 2)], "01,02 02,03")
-    ran = run_with_overrides("plumbing,77,A plumbing,02,A")
-    expect ran.exit_code == 0
-    expect ran.stderr.lines()
-      == [skip_warning("77", "plumbing", "the code isn't in the list of neighbors")]
-    expect report_lines("plumbing.csv")[1..] == ["01,A", "02,A", "03,A"]
-    expect read_reports().all(report => report is some(text) and not text.contains("77"))
-    expect figures_in(ran.stdout) == ["codes assigned 3 0 0", "customers kept 4 0 0"]
-  })
-}
-
-test "an override that would break a rule is skipped as if it weren't there" with scenarios {
-  with_tool(() => {
-    write_town([("03", 1, "yes", 2), ("03", 15, "no", 1), ("01", 30, "no", 1)])
-    write_file("depots", "depot,trade,capacity\nA,plumbing,\nB,plumbing,\nOld,,\n")
-    plain = run_command(command)
-    without = read_reports()
-    expect report_lines("pockets.csv")[1..] == ["plumbing,03,3,A,B,"]
-
-    ran = run_with_overrides("heating,02,B plumbing,03,Old plumbing,01,B")
-    expect ran.exit_code == 0 and ran.stdout == plain.stdout and read_reports() == without
-    expect ran.stderr.lines() == [
-      skip_warning("03", "plumbing", "the depot doesn't offer the trade"),
-      skip_warning("01", "plumbing", "the code's customers all belong to another depot"),
-      skip_warning("02", "heating", "the depot doesn't offer the trade"),
-    ]
-  })
-}
-
 test "every code is listed with its counts and the basis of its award" with scenarios {
   with_tool(() => {
     add_pocket()

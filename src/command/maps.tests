@@ -20,12 +20,13 @@ pub fn shape(depot: Str, trade: Str = "plumbing") -> Text {
   feature(depot, trade, "[{box(west, 0, east, 2)}]")
 }
 
-pub table Place | longitude: Int {
-  in_a          | 1
-  in_a_and_b    | 5
-  in_b          | 8
-  in_c          | 13
-  outside       | 30
+pub table Place         | longitude: Int {
+  in_a                  | 1
+  in_a_and_on_edge_of_b | 4
+  in_a_and_b            | 5
+  in_b                  | 8
+  in_c                  | 13
+  outside               | 30
 }
 
 // Some customers who are alike.
