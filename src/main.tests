@@ -290,121 +290,6 @@ fn add_pocket() {
   )
 }
 
-test "a pocket is repaired once its neighbor has the capacity" with scenarios {
-  with_tool(() => {
-    add_pocket()
-    expect run_command(command).exit_code == 0
-    expect report_lines("plumbing.csv").has("04,West")
-    expect report_lines("pockets.csv") == [
-      "trade,postal_codes,customers,depot,moved_to,stays_because",
-      "plumbing,04,2,West,,no neighboring depot that may take it has room",
-      "heating,04,0,West,,it touches no other depot's main territory",
-    ]
-
-    write_file("depots", depot_rows.replace("East,plumbing,2", "East,plumbing,6"))
-    expect run_command(command).exit_code == 0
-    expect report_lines("plumbing.csv").has("04,East")
-    expect report_lines("codes.csv").has("plumbing,04,East,pocket repair,2,East 1 | West 1")
-    expect report_lines("pockets.csv")[1..] == [
-      "plumbing,04,2,West,East,",
-      "heating,04,0,West,,it touches no other depot's main territory",
-    ]
-    expect report_lines("changes.csv").has("plumbing,ida,04,yes,transferred,West,East")
-  })
-}
-
-// Each group is a code, a longitude, whether they're under contract, and a number of customers.
-fn plumbing_rows(groups: [(Str, Int, Str, Int)]) -> List<Text> {
-  var rows = List<Text>()
-  for (code, x, contract, count) in groups {
-    for _ in 0..count {
-      rows.push("c{rows.size + 1},plumbing,{code},1,{x},{contract}")
-    }
-  }
-
-  rows
-}
-
-// A's main territory is 01, and B's is 02. The town is in 03, which touches only 02.
-fn write_town(town: [(Str, Int, Str, Int)]) {
-  rows = plumbing_rows([("01", 1, "no", 15), ("02", 15, "no", 2)] + town)
-  write_plumbers(rows, "01,02\n02,03\n")
-}
-
-test "a pocket stays if moving it would transfer more than ten customers" with scenarios {
-  with_tool(() => {
-    write_town([("03", 1, "yes", 11), ("03", 15, "no", 1)])
-    ran = run_command(command)
-    expect ran.exit_code == 0
-    expect report_lines("plumbing.csv")[1..] == ["01,A", "02,B", "03,A"]
-    expect report_lines("pockets.csv")[1..]
-      == ["plumbing,03,12,A,,it would transfer too many customers"]
-    expect figures_in(ran.stdout) == [
-      "codes assigned 3 0 0",
-      "pockets left 1 0 0",
-      "customers kept 28 0 0",
-      "customers transferred 1 0 0",
-    ]
-  })
-}
-
-test "a move may transfer ten, besides those who are in an overlap or outside" with scenarios {
-  with_tool(() => {
-    write_town([("03", 1, "yes", 10), ("03", 15, "no", 1), ("03", 9, "no", 2), ("03", 30, "no", 1)])
-    ran = run_command(command)
-    expect ran.exit_code == 0
-    expect report_lines("plumbing.csv")[1..] == ["01,A", "02,B", "03,B"]
-    expect figures_in(ran.stdout) == [
-      "codes assigned 3 0 0",
-      "pockets repaired 1 0 0",
-      "customers kept 18 0 0",
-      "customers settled 2 0 0",
-      "customers transferred 10 0 0",
-      "customers gained 1 0 0",
-    ]
-  })
-}
-
-test "--max-transfers raises the limit, as far as anyone likes" with scenarios {
-  with_tool(() => {
-    write_town([("03", 1, "yes", 11), ("03", 15, "no", 1)])
-    ran = run_command("{command} --max-transfers {each("11", "99999999999999999999")}")
-    expect ran.exit_code == 0
-    expect report_lines("plumbing.csv")[1..] == ["01,A", "02,B", "03,B"]
-    expect figures_in(ran.stdout) == [
-      "codes assigned 3 0 0",
-      "pockets repaired 1 0 0",
-      "customers kept 18 0 0",
-      "customers transferred 11 0 0",
-    ]
-  })
-}
-
-test "with --max-transfers 0, a pocket moves only if that transfers nobody" with scenarios {
-  with_tool(() => {
-    rows = plumbing_rows([
-      ("01", 1, "no", 4),
-      ("02", 15, "no", 2),
-      ("03", 9, "no", 2),
-      ("04", 1, "yes", 1),
-      ("04", 15, "no", 1),
-    ])
-    write_plumbers(rows, "01,02\n02,03\n02,04\n")
-    ran = run_command("{command} --max-transfers 0")
-    expect ran.exit_code == 0
-    expect report_lines("pockets.csv")[1..]
-      == ["plumbing,03,2,A,B,", "plumbing,04,2,A,,it would transfer too many customers"]
-    expect figures_in(ran.stdout) == [
-      "codes assigned 4 0 0",
-      "pockets repaired 1 0 0",
-      "pockets left 1 0 0",
-      "customers kept 7 0 0",
-      "customers settled 2 0 0",
-      "customers transferred 1 0 0",
-    ]
-  })
-}
-
 test "every code is listed with its counts and the basis of its award" with scenarios {
   with_tool(() => {
     add_pocket()

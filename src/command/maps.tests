@@ -109,3 +109,13 @@ pub fn west_and_east() -> InputRows {
     neighbors: ["01,02", "02,03"],
   }
 }
+
+// Adds the code 04, which West wins but which touches only East's 02. East has room for it if its
+// capacity is 6.
+pub fn west_with_pocket(east_capacity: Int) -> InputRows {
+  var map = west_and_east()
+  map.depots = ["West,plumbing,10", "East,plumbing,{east_capacity}", "West,heating,"]
+  map.customers += ["hal,plumbing,01,1,1,no", "ida,plumbing,04,1,1,yes", "jo,plumbing,04,1,8,no"]
+  map.neighbors.push("02,04")
+  map
+}
