@@ -16,6 +16,17 @@ pub data InputRows {
   overrides: List<Text> = [],
 }
 
+// Replaces some text in every row.
+pub fn InputRows.replace(self, from: Str, to: Str) -> InputRows {
+  InputRows {
+    shapes: @shapes.map(row => row.replace(from, to)),
+    depots: @depots.map(row => row.replace(from, to)),
+    customers: @customers.map(row => row.replace(from, to)),
+    neighbors: @neighbors.map(row => row.replace(from, to)),
+    overrides: @overrides.map(row => row.replace(from, to)),
+  }
+}
+
 pub data InputFiles {
   shapes: Text,
   depots: Text,
