@@ -33,6 +33,11 @@ expect mistake_in(read_rows, "c,roofs,1,0,0,no").starts_with("line 2: the trade 
 expect mistake_in(read_rows, "c,heating,1,,0,no") == "line 2: latitude is blank"
 expect mistake_in(read_rows, "c,heating,1,0,71W,no").starts_with("line 2: longitude is \"71W\"")
 
+test "of two mistakes in a row, a blank trade is named first, and then a blank id" {
+  expect mistake_in(read_rows, ",,1,0,0,no") == "line 2: trade is blank"
+  expect mistake_in(read_rows, ",roofs,1,0,0,no") == "line 2: customer is blank"
+}
+
 test "a location has to be on Earth" {
   latitude = each("90.1", "-91", "1e300", "nan", "inf")
   expect mistake_in(read_rows, "c,heating,1,{latitude},0,no").starts_with("line 2: latitude")

@@ -14,6 +14,15 @@ test "an input that isn't UTF-8 is a mistake" with scenarios {
   })
 }
 
+test "a trade that isn't known is a mistake" with scenarios {
+  with_map(disputed_code(), () => {
+    maybe_run_earlier()
+    write_file("depots", "depot,trade,capacity\nA,plumbing,\nB,plumbing,\nB,roofing,\n")
+    mistake = `the trade is "roofing", but has to be plumbing, heating or electrical`
+    expect_refused(command, 1, "depots: line 4: {mistake}")
+  })
+}
+
 test "a mistake in the overrides names its line" with scenarios {
   (rows, mistake) = each(
     ("plumbing,02,B\nheating,02,B\nplumbing,02,B", "line 4: 02 is listed twice for plumbing"),

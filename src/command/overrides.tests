@@ -157,3 +157,22 @@ test "an override that would break a rule is skipped as if it weren't there" wit
     ]
   })
 }
+
+test "a run succeeds even if every override is skipped" with scenarios {
+  map = map_of(
+    customers: [group(2, "01", :in_a), group(2, "02", :in_b)],
+    neighbors: ["01,02"],
+    depots: ["A,plumbing,", "B,plumbing,", "Old,,"],
+    overrides: ["plumbing,01,B", "plumbing,02,Old"],
+  )
+  with_map(map, () => {
+    ran = run_command(with_overrides)
+    expect ran.exit_code == 0
+    expect ran.stderr.lines() == [
+      skip_warning("01", "plumbing", "the code's customers all belong to another depot"),
+      skip_warning("02", "plumbing", "the depot doesn't offer the trade"),
+    ]
+    expect report_lines("plumbing.csv")[1..] == ["01,A", "02,B"]
+    expect figures_in(ran.stdout) == ["codes assigned 2 0 0", "customers kept 4 0 0"]
+  })
+}

@@ -2,7 +2,7 @@
 import server/scenarios { run_command, write_file }
 import ../input_files { InputRows }
 import ../main { command, figures_in, report_lines, with_map }
-import ./maps { Group, group, map_of, west_with_pocket }
+import ./maps { Group, group, map_of, shape, west_with_pocket }
 
 test "a pocket is repaired once its neighbor has the capacity" with scenarios {
   with_map(west_with_pocket(east_capacity: 2), () => {
@@ -23,6 +23,34 @@ test "a pocket is repaired once its neighbor has the capacity" with scenarios {
       "heating,04,0,West,,it touches no other depot's main territory",
     ]
     expect report_lines("changes.csv").has("plumbing,ida,04,yes,transferred,West,East")
+  })
+}
+
+test "a pocket moves once another move has made room for it" with scenarios {
+  map = map_of(
+    customers: [
+      group(6, "01", :in_b),
+      group(6, "02", :in_a),
+      group(2, "03", :in_b),
+      group(1, "03", :in_a),
+      group(3, "05", :in_c),
+      group(3, "06", :in_a),
+      group(1, "06", :in_c),
+    ],
+    neighbors: ["01,02", "02,03", "05,06"],
+    shapes: [shape("A"), shape("B"), shape("C")],
+    depots: ["A,plumbing,10", "B,plumbing,", "C,plumbing,"],
+  )
+  with_map(map, () => {
+    ran = run_command(command)
+    expect ran.exit_code == 0
+    expect report_lines("pockets.csv")[1..] == ["plumbing,06,4,A,C,", "plumbing,03,3,B,A,"]
+    expect figures_in(ran.stdout) == [
+      "codes assigned 5 0 0",
+      "pockets repaired 2 0 0",
+      "customers kept 17 0 0",
+      "customers transferred 5 0 0",
+    ]
   })
 }
 

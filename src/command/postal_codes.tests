@@ -1,5 +1,5 @@
 // Which codes are real, and which spellings are one code.
-import server/scenarios { run_command }
+import server/scenarios { run_command, write_file }
 import ../main { command, figures_in, report_lines, with_map }
 import ./maps { group, map_of, shape, west_and_east }
 
@@ -112,5 +112,25 @@ test "a character that can't be seen doesn't make a second depot, or a postal co
     expect run_command(command).exit_code == 0
     expect report_lines("heating.csv") == ["postal_code,depot", "01,West"]
     expect report_lines("exceptions.csv").has("heating,kay,,West,has no postal code")
+  })
+}
+
+test "a spreadsheet's spellings of a code are one code, but ann and ANN are two customers"
+    with scenarios {
+  with_map(map_of(customers: [], neighbors: []), () => {
+    rows: List<Text> = [
+      "\u{feff}Customer;Trade;Postal Code;Latitude;Longitude;Contract",
+      "ann;Plumbing;k1\u{2011}a;1,5;1,25;N",
+      "ANN;plumbing;K1-A;1;1;0",
+      ";;;;;",
+      "bo;PLUMBING;k2\u{a0}b;0,5;7,5;false",
+      "cy;plumbing;K2  B;1;7;Y",
+    ]
+    write_file("customers", "{rows.join("\r\n")}\r\n")
+    write_file("neighbors", "Postal Code\tNeighbor\nk1-a\tK2 B\n")
+    ran = run_command(command)
+    expect ran.exit_code == 0 and ran.stderr == ""
+    expect report_lines("plumbing.csv")[1..] == ["K1-A,A", "K2 B,B"]
+    expect figures_in(ran.stdout) == ["codes assigned 2 0 0", "customers kept 4 0 0"]
   })
 }

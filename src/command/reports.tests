@@ -1,7 +1,8 @@
 // What a plain run writes and prints.
 import server/scenarios { CommandResult, read_file, run_command }
-import ../main { command, report_lines, with_map }
-import ./maps { west_and_east, west_with_pocket }
+import ../main { command, figures_in, report_lines, with_map }
+import ../samples { box, feature }
+import ./maps { group, map_of, shape, west_and_east, west_with_pocket }
 
 test "each trade gets a table of its codes and their depots" with scenarios {
   with_map(west_and_east(), () => {
@@ -39,6 +40,61 @@ test "a code with no customers in a trade is placed by those in other trades" wi
     expect run_command(command).exit_code == 0
     expect report_lines("plumbing.csv")[1..] == ["01,West", "02,East", "05,East", "06,West"]
     expect report_lines("heating.csv")[1..] == ["01,West", "06,West"]
+  })
+}
+
+test "a customer in a shape's hole is gained, but one on its edge is served" with scenarios {
+  a_with_hole = feature("A", "plumbing", "[{box(0, -2, 6, 4)},{box(2, 0, 4, 2)}]")
+  var map = map_of(customers: [], neighbors: ["01,02", "02,03"], shapes: [a_with_hole, shape("B")])
+  map.customers = [
+    "c1,plumbing,01,1,0,no",  // On A's outline.
+    "c2,plumbing,01,1,2,no",  // On the hole's edge.
+    "c3,plumbing,01,1,3,no",  // In the hole.
+    "c4,plumbing,02,1,1,no",
+    "c5,plumbing,02,1,8,yes",
+    "c6,plumbing,03,1,8,no",
+  ]
+  with_map(map, () => {
+    ran = run_command(command)
+    expect ran.exit_code == 0
+    expect report_lines("plumbing.csv")[1..] == ["01,A", "02,B", "03,B"]
+    expect report_lines("changes.csv")[1..]
+      == ["plumbing,c3,01,no,gained,,A", "plumbing,c4,02,no,transferred,A,B"]
+    expect figures_in(ran.stdout) == [
+      "codes assigned 3 0 0",
+      "customers kept 4 0 0",
+      "customers transferred 1 0 0",
+      "customers gained 1 0 0",
+    ]
+  })
+}
+
+test "a closing depot's customer is lost in that trade, and places the code in another"
+    with scenarios {
+  a_everywhere = feature("A", "plumbing", "[{box(0, 0, 9, 2)}]")
+  map = map_of(
+    customers: [
+      group(1, "01", :in_a),
+      group(1, "02", :in_b, has_contract: true, trade: "electrical"),
+    ],
+    neighbors: ["01,02"],
+    shapes: [a_everywhere, shape("A", "electrical"), shape("B", "electrical")],
+    depots: ["A,plumbing,", "A,electrical,", "B,,"],
+  )
+  with_map(map, () => {
+    ran = run_command(command)
+    expect ran.exit_code == 0
+    expect ran.stderr == "postalize: warning: B has a shape for electrical, but doesn't offer it\n"
+    expect report_lines("plumbing.csv")[1..] == ["01,A", "02,A"]
+    expect report_lines("electrical.csv")[1..] == ["01,A"]
+    expect report_lines("exceptions.csv")[1..]
+      == ["electrical,c2,02,B,today's depot doesn't offer the trade"]
+    expect figures_in(ran.stdout) == [
+      "codes assigned 2 0 1",
+      "customers kept 1 0 0",
+      "customers lost 0 0 1",
+      "contract exceptions 0 0 1",
+    ]
   })
 }
 
