@@ -8,7 +8,7 @@ import ./depots { Depot, Depots }
 import ./drawing { Drawing, Placed }
 import ./gaps { Gaps }
 import ./landmarks
-import ./overrides { Overrides, Requests, Skipped }
+import ./overrides { Overrides, Skipped }
 import ./plan { Plan }
 import ./pockets { Ruling }
 import ./postal_codes { Neighbors, PostalCode }
@@ -45,13 +45,11 @@ pub fn Conversion.was_filled(self, name: PostalCode) -> Bool {
   @gaps is some(found) and found.get(name) is some(code) and code.left_because is none
 }
 
+// Its steps are given only the parts of `inputs` that they need. That's how the prover sees, in
+// `ignores_other_trades`, that the other trades' overrides can't matter.
 pub fn convert(inputs: Inputs, trade: Trade) -> Conversion {
-  convert_with(inputs.overrides.in_trade(trade), inputs, trade)
-}
+  spec requests = inputs.overrides.in_trade(trade)
 
-// It reads no overrides but `requests`, so those of other trades can't matter. For the prover to
-// see that, it passes on only parts of `inputs`.
-fn convert_with(requests: Requests, inputs: Inputs, trade: Trade) -> Conversion {
   // The plan's rules are about this trade's real offers, and each code's real customers.
   claim result.plan.offers == inputs.depots.offers(trade)
   claim every name, code in result.plan.codes {
@@ -121,7 +119,7 @@ fn convert_with(requests: Requests, inputs: Inputs, trade: Trade) -> Conversion 
   var draft = Plan(placed, inputs.neighbors.codes(), inputs.depots.offers(trade))
   landmarks.award_empty_codes(edit draft, inputs.customers, inputs.drawing, trade)
   awarded: ProofOnly<Plan> = proof_only(draft)
-  skipped = overrides.apply(edit draft, requests)
+  skipped = overrides.apply(edit draft, inputs.overrides.in_trade(trade))
   adjusted: ProofOnly<Plan> = proof_only(draft)
   var found: Gaps? = none
   if inputs.max_gap_size is some(limit) { found = gaps.fill(edit draft, inputs.neighbors, limit) }
