@@ -3,7 +3,7 @@ import json
 import ./customers { Customer }
 import ./depots { Depot, Depots }
 import ./geometry { Point, Polygon, Ring }
-import ./sheet { Mistake }
+import ./mistakes { Mistake }
 import ./trades { Trade }
 
 type Territory { depot: Depot, trade: Trade, polygons: List<Polygon> }

@@ -6,11 +6,11 @@ import ./conversion { Inputs }
 import ./customers
 import ./depots
 import ./drawing
+import ./mistakes { Mistake }
 import ./output
 import ./overrides { Overrides }
 import ./postal_codes
 import ./reports { Report }
-import ./sheet { Mistake }
 import ./summary
 import ./trades { Trade }
 

@@ -1,6 +1,7 @@
 // Postal codes, and which of them touch.
 import unicode
-import ./sheet { Mistake }
+import ./mistakes { Mistake }
+import ./sheet
 import ./spelling
 
 // It's text and not a number, so leading zeros count.

@@ -3,9 +3,9 @@ import ./customers { Customer }
 import ./depots { Capacity, Offers }
 import ./drawing { Placed }
 import ./geometry { Point }
+import ./mistakes { Mistake }
 import ./plan { Plan }
 import ./postal_codes { Neighbors }
-import ./sheet { Mistake }
 
 // A GeoJSON ring around the rectangle from (west, south) to (east, north).
 pub fn box(west: Int, south: Int, east: Int, north: Int) -> Text {

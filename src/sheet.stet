@@ -1,11 +1,9 @@
 // Reads CSV files that were made by hand or saved from a spreadsheet.
 import csv
+import ./mistakes { Mistake }
 import ./spelling
 
 const separators: [csv.Separator] = [',', ';', '\t', '|']
-
-// Something in an input file that its author has to mend. The message says where it is.
-pub data Mistake { message: Text }
 
 pub type Row { reader: csv.Reader, separator: csv.Separator, names: List<Text> }
 
