@@ -10,7 +10,7 @@ const columns: [Str] = ["customer", "trade", "postal_code", "latitude", "longitu
 
 pub fn read(text: Str) -> List<Customer> {
   var customers = List<Customer>(), seen = Set<(Text, Trade)>()
-  sheet.each_row(text, columns, row => {
+  sheet.open(text, columns).each_row(row => {
     customer = read_customer(row)
     if not seen.add((customer.id, customer.trade)) {
       fail row.mistake("{customer.id} is listed twice for {customer.trade}")

@@ -22,7 +22,7 @@ pub type Depots { by_name_key: Map<Text, Depot>, by_trade: Map<Trade, Offers> }
 // Each row has a depot and one of its trades. A row with no trade declares a depot that's closing.
 pub fn read(text: Str) -> Depots {
   var depots = Depots { by_name_key: Map(), by_trade: Map() }
-  sheet.each_row(text, ["depot", "trade", "capacity"], row => depots.add(row))
+  sheet.open(text, ["depot", "trade", "capacity"]).each_row(row => depots.add(row))
   depots
 }
 

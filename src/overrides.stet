@@ -18,7 +18,7 @@ pub fn Overrides.in_trade(self, trade: Trade) -> Requests { @by_trade.get(trade)
 // Whether a row can be applied isn't known until its trade is converted.
 pub fn read(text: Str, known: Depots) -> Overrides {
   var overrides = Overrides {}
-  sheet.each_row(text, ["trade", "postal_code", "depot"], row => overrides.add(row, known))
+  sheet.open(text, ["trade", "postal_code", "depot"]).each_row(row => overrides.add(row, known))
   overrides
 }
 

@@ -19,7 +19,6 @@ pub type Neighbors { by_code: Map<PostalCode, List<PostalCode>> }
 
 pub fn Neighbors.new() -> Neighbors { Neighbors { by_code: Map() } }
 
-const columns: [Str] = ["postal_code", "neighbor"]
 const one_pair = "each row takes one pair of codes, or a code and a blank neighbor"
 
 // A cell with one of these is a list of codes, or something like N/A.
@@ -28,7 +27,8 @@ const list_marks = ascii_set(",;|/")
 // Each row is a pair of codes that touch, in either order. A row with no neighbor declares an
 // island.
 pub fn read_neighbors(text: Str) -> Neighbors {
-  for heading in sheet.headings(text, columns) {
+  file = sheet.open(text, ["postal_code", "neighbor"])
+  for heading in file.headings {
     if is_numbered_neighbor(heading) {
       fail Mistake {
         message: "the first row has a column called {spelling.trim(heading)}, but {one_pair}",
@@ -37,7 +37,7 @@ pub fn read_neighbors(text: Str) -> Neighbors {
   }
 
   var neighbors = Neighbors()
-  sheet.each_row(text, columns, row => {
+  file.each_row(row => {
     code = read_code(row, "postal_code")
     other = if row.optional("neighbor") is none { code } else { read_code(row, "neighbor") }
     neighbors.join(code, other)

@@ -1,12 +1,58 @@
 import random
 import ./samples { mistake_in }
 
+fn names_in(text: Str) -> List<Text> {
+  var names = List<Text>()
+  open(text, ["full_name"]).each_row(row => names.push(row.required("full_name")))
+  names
+}
+
+expect names_in("\u{feff}id, Full Name\r\n1, Ann \r\n,\r\n2,\"Bo, Jr\"\r\n") == ["Ann", "Bo, Jr"]
+
+test "cells may also be separated by semicolons, tabs or bars" {
+  separator = each(";", "\t", "|")
+  expect names_in("id{separator}full_name\n1{separator}Ann\n") == ["Ann"]
+}
+
+expect names_in("id,full_name\n1,Ann\n2, \n") fails Mistake {
+  message: "line 3: full_name is blank",
+}
+
+expect names_in("id\n1\n") fails Mistake { message: "the first row has no column called full_name" }
+expect names_in("") fails Mistake { .. }
+
+test "a row with too many cells or too few is refused" {
+  expect names_in("id,full_name\n1,Ann\n{each("2,Bo,extra", "2")}\n") fails Mistake {
+    message: "a row has a different number of cells than the header, on line 3",
+  }
+}
+
+expect names_in("id,full_name\n1,Ann\n \n") == ["Ann"]
+
+test "a row that looks blank is skipped, wherever it is and however many cells it has" {
+  separator = each(",", ";", "\t", "|")
+  var lines: List<Text> = ["id{separator}full_name", "1{separator}Ann", "2{separator}Bo"]
+  cell = each("", " ", "\u{a0}", "\u{200b}")
+  lines.insert(each(0..=3), List.filled(each(1..=3), copy cell).join(separator))
+  expect names_in(lines.join("\n")) == ["Ann", "Bo"]
+}
+
+test "the other columns are ignored, even if they share a name" {
+  expect names_in("{each("note,note", "Note,note")},full_name\n1,2,Ann\n") == ["Ann"]
+}
+
+expect names_in("full_name,Full Name\nAnn,Bo\n") fails Mistake {
+  message: "the first row has two columns called full_name",
+}
+
+// Stray quotes
+
 const separator_texts: [Str] = [",", ";", "\t", "|"]
 
 // The ids that are read from a table with a column of them.
 fn ids_in(text: Str) -> List<Text> {
   var ids = List<Text>()
-  each_row(text, ["id"], row => ids.push(row.required("id")))
+  open(text, ["id"]).each_row(row => ids.push(row.required("id")))
   ids
 }
 
