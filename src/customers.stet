@@ -26,7 +26,7 @@ fn read_customer(row: sheet.Row) -> Customer {
   trade = row.required("trade")
   Customer {
     id: row.required("customer"),
-    trade: Trade.read(trade) else fail row.mistake(trades.describe_unknown(trade)),
+    trade: Trade.from_cell(trade, row),
     code: row.optional("postal_code").map(code => postal_codes.normalize(code)),
     location: read_location(row),
     has_contract: read_contract(row),

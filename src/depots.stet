@@ -34,7 +34,7 @@ fn Depots.add(edit self, row: sheet.Row) {
     fail row.mistake("there's a capacity, but the trade is blank")
   }
 
-  trade = Trade.read(trade_name) else fail row.mistake(trades.describe_unknown(trade_name))
+  trade = Trade.from_cell(trade_name, row)
   edit offers = @by_trade.get_or_insert(trade, Map())
   if offers.has(depot) { fail row.mistake("{depot} is listed twice for {trade}") }
   offers[depot] = read_capacity(row)

@@ -23,8 +23,7 @@ pub fn read(text: Str, known: Depots) -> Overrides {
 }
 
 fn Overrides.add(edit self, row: sheet.Row, known: Depots) {
-  trade_name = row.required("trade")
-  trade = Trade.read(trade_name) else fail row.mistake(trades.describe_unknown(trade_name))
+  trade = Trade.from_cell(row.required("trade"), row)
   code = postal_codes.normalize(row.required("postal_code"))
   name = row.required("depot")
   depot = known.find(name) else fail row.mistake("{name} isn't in the list of depots")
