@@ -10,7 +10,7 @@ import ./mistakes { Mistake }
 import ./output
 import ./overrides { Overrides }
 import ./postal_codes
-import ./reports { Report }
+import ./reports
 import ./summary
 import ./trades { Trade }
 
@@ -95,13 +95,13 @@ fn read_inputs(options: Options) -> Inputs {
 
 // Saving replaces the whole folder, so it may hold nothing but an earlier run's reports, and may
 // have no access list.
-fn check_replaceable(options: Options, files: [Report]) {
+fn check_replaceable(options: Options) {
   for input in [options.shapes, options.depots, options.customers, options.neighbors] {
     check_outside(input, options.out)
   }
 
   if options.overrides is some(input) { check_outside(input, options.out) }
-  if output.find_stranger(options.out.path(), files) is some(name) { fail holds(options.out, name) }
+  if output.find_stranger(options.out.path()) is some(name) { fail holds(options.out, name) }
   if output.has_access_list(options.out.path()) {
     fail Failure {
       trouble: :bad_path,
@@ -129,14 +129,14 @@ fn holds(folder: cli.File, name: Str) -> Failure {
 fn run(options: Options) {
   // It saves at most once, to --out, and only after finding no input and no stranger's file there.
   claim output.save.calls.size <= 1
-  claim before output.save(folder, saved) {
+  claim before output.save(folder, _) {
     folder == options.out.path()
       and is_found_outside(options.shapes, folder)
       and is_found_outside(options.depots, folder)
       and is_found_outside(options.customers, folder)
       and is_found_outside(options.neighbors, folder)
       and (if options.overrides is some(file) { is_found_outside(file, folder) })
-      and output.find_stranger(folder, saved) returned none
+      and output.find_stranger(folder) returned none
   }
 
   // Saving would drop an access list, so it has to have found none.
@@ -150,7 +150,7 @@ fn run(options: Options) {
   inputs = read_inputs(options)
   conversions = Trade.all.map(trade => conversion.convert(inputs, trade))
   files = reports.every_report(conversions)
-  check_replaceable(options, files) catch io.Error(e) {
+  check_replaceable(options) catch io.Error(e) {
     fail Failure { trouble: :bad_path, message: e.unquoted() }
   }
 

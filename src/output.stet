@@ -4,31 +4,27 @@ import file_details
 import file_trees
 import io
 import system
-import ./reports { Report }
+import ./report_kinds { Kind, Report }
 
 // Returns the name of something in the folder that isn't a report, and that `save` would destroy.
-pub fn find_stranger(folder: Path, files: [Report]) -> Text? {
+pub fn find_stranger(folder: Path) -> Text? {
   entries = io.list(folder) catch io.Error { reason: :missing, .. } { return none }
-  gaps = reports.gap_report([])  // An earlier run may have written it, even if this one won't.
   for entry in entries {
-    report = if entry.name == gaps.name {
-      gaps
-    } else {
-      files.first_where(file => file.name == entry.name) else return entry.name
-    }
-
-    if entry.stat.kind is not :file or not may_replace(folder, report) { return entry.name }
+    kind = Kind.all.first_where(each => each.file_name() == entry.name) else return entry.name
+    if entry.stat.kind is not :file or not may_replace(folder, kind) { return entry.name }
   }
 
   none
 }
 
 // A file of someone's own may have a report's name, so it has to have that report's header too.
-fn may_replace(folder: Path, report: Report) -> Bool {
-  header = "{report.text.cut('\n').0}\n"
-
+fn may_replace(folder: Path, kind: Kind) -> Bool {
   // It's missing if another run has just replaced the folder.
-  file = io.open("{folder}/{report.name}") catch io.Error { reason: :missing, .. } { return true }
+  file = io.open("{folder}/{kind.file_name()}") catch io.Error { reason: :missing, .. } {
+    return true
+  }
+
+  header = kind.header()
   file.read_exact(0, header.size) is some(start) and start == header.bytes
 }
 

@@ -1,75 +1,54 @@
-// The text of each output file.
-import csv
+// The rows of each report. Their names and headers are in report_kinds.stet.
 import ./awards
 import ./changes
 import ./conversion { Conversion }
 import ./depots { Offers }
 import ./drawing { Placed }
 import ./plan { Code }
+import ./report_kinds { Kind, Report }
 import ./summary
 
-pub data Report { name: Text, text: Text }
-
 pub fn every_report(conversions: [Conversion]) -> List<Report> {
-  var files =
-    conversions.map(each => Report { name: "{each.trade}.csv", text: assignment_table(each) })
-  files.push(Report { name: "changes.csv", text: change_list(conversions) })
-  files.push(Report { name: "exceptions.csv", text: exception_list(conversions) })
-  files.push(Report { name: "pockets.csv", text: pocket_list(conversions) })
-  files.push(Report { name: "codes.csv", text: code_list(conversions) })
-  files.push(Report { name: "loads.csv", text: load_list(conversions) })
-  if conversions.any(each => each.gaps is not none) { files.push(gap_report(conversions)) }
+  var files = conversions.map(assignment_table)
+  files.push(change_list(conversions))
+  files.push(exception_list(conversions))
+  files.push(pocket_list(conversions))
+  files.push(code_list(conversions))
+  files.push(load_list(conversions))
+  if conversions.any(each => each.gaps is not none) { files.push(gap_list(conversions)) }
   files
 }
 
-// Only a run with --fill-gaps writes this one.
-pub fn gap_report(conversions: [Conversion]) -> Report {
-  Report { name: "gaps.csv", text: gap_list(conversions) }
+// The new software imports this, so it has just the codes that have a depot.
+fn assignment_table(converted: Conversion) -> Report {
+  report_kinds.table_for(converted.trade).write((edit out) => {
+    for name in converted.plan.codes.keys().sorted() {
+      if converted.plan.depot_of(name) is some(depot) { out.write_row([name, depot]) }
+    }
+  })
 }
 
-// The new software imports this, so it has just the codes that have a depot, spelled exactly.
-fn assignment_table(converted: Conversion) -> Text {
-  var out = csv.Writer.for_programs(',')
-  out.write_row(["postal_code", "depot"])
-  for name in converted.plan.codes.keys().sorted() {
-    if converted.plan.depot_of(name) is some(depot) { out.write_row([name, depot]) }
-  }
-
-  out.take_text()
-}
-
-// Writes a list that people will open in a spreadsheet, where no cell may run as a formula.
-fn spreadsheet(header: [Text], add_rows: fn(edit csv.Writer)) -> Text {
-  var out = csv.Writer.for_people(',')
-  out.write_row(header)
-  add_rows(edit out)
-  "\u{feff}{out.take_text()}"  // Without this mark, Excel garbles accented letters.
-}
-
-fn change_list(conversions: [Conversion]) -> Text {
-  spreadsheet(
-    ["trade", "customer", "postal_code", "contract", "change", "from", "to"],
-    (edit out) => {
-      for converted in conversions {
-        for placed in changes.list_changes(converted.customers, converted.plan) {
-          after = changes.depot_after(placed, converted.plan)
-          out.write_row([
-            converted.trade.name,
-            placed.customer.id,
-            placed.customer.code else "",
-            if placed.customer.has_contract { "yes" } else { "no" },
-            changes.outcome(placed.today, after).name,
-            placed.today.join(" | "),
-            after else "",
-          ])
-        }
+fn change_list(conversions: [Conversion]) -> Report {
+  Kind.changes.write((edit out) => {
+    for converted in conversions {
+      for placed in changes.list_changes(converted.customers, converted.plan) {
+        after = changes.depot_after(placed, converted.plan)
+        out.write_row([
+          converted.trade.name,
+          placed.customer.id,
+          placed.customer.code else "",
+          if placed.customer.has_contract { "yes" } else { "no" },
+          changes.outcome(placed.today, after).name,
+          placed.today.join(" | "),
+          after else "",
+        ])
       }
-    },
-  )
+    }
+  })
 }
 
-fn exception_list(conversions: [Conversion]) -> Text {
-  spreadsheet(["trade", "customer", "postal_code", "served_today_by", "cause"], (edit out) => {
+fn exception_list(conversions: [Conversion]) -> Report {
+  Kind.exceptions.write((edit out) => {
     for converted in conversions {
       for placed in changes.list_exceptions(converted.customers, converted.plan) {
         out.write_row([
@@ -84,9 +63,8 @@ fn exception_list(conversions: [Conversion]) -> Text {
   })
 }
 
-fn pocket_list(conversions: [Conversion]) -> Text {
-  header: List<Text> = ["trade", "postal_codes", "customers", "depot", "moved_to", "stays_because"]
-  spreadsheet(header, (edit out) => {
+fn pocket_list(conversions: [Conversion]) -> Report {
+  Kind.pockets.write((edit out) => {
     for converted in conversions {
       for ruling in converted.rulings {
         out.write_row([
@@ -102,9 +80,8 @@ fn pocket_list(conversions: [Conversion]) -> Text {
   })
 }
 
-fn gap_list(conversions: [Conversion]) -> Text {
-  header: List<Text> = ["trade", "postal_code", "gap_size", "customers", "depot", "left_because"]
-  spreadsheet(header, (edit out) => {
+fn gap_list(conversions: [Conversion]) -> Report {
+  Kind.gaps.write((edit out) => {
     for converted in conversions {
       gaps = converted.gaps else continue
       for name in gaps.keys().sorted() {
@@ -123,34 +100,31 @@ fn gap_list(conversions: [Conversion]) -> Text {
 }
 
 // Shows the counts behind each award, and the codes that got no depot.
-fn code_list(conversions: [Conversion]) -> Text {
-  spreadsheet(
-    ["trade", "postal_code", "depot", "basis", "customers", "served_today"],
-    (edit out) => {
-      for converted in conversions {
-        moved = Set.of(converted.moves().flat_map(ruling => ruling.pocket.codes))
-        for name in converted.plan.codes.keys().sorted() {
-          code = converted.plan.codes[name]
-          out.write_row([
-            converted.trade.name,
-            name,
-            code.depot else "",
-            if converted.plan.overridden.has(name) {
-              "override"
-            } else if moved.has(name) {
-              "pocket repair"
-            } else if converted.was_filled(name) {
-              "filled from neighbors"
-            } else {
-              award_basis(code, converted.plan.offers)
-            },
-            "{code.customers.size}",
-            describe_counts(code.customers),
-          ])
-        }
+fn code_list(conversions: [Conversion]) -> Report {
+  Kind.codes.write((edit out) => {
+    for converted in conversions {
+      moved = Set.of(converted.moves().flat_map(ruling => ruling.pocket.codes))
+      for name in converted.plan.codes.keys().sorted() {
+        code = converted.plan.codes[name]
+        out.write_row([
+          converted.trade.name,
+          name,
+          code.depot else "",
+          if converted.plan.overridden.has(name) {
+            "override"
+          } else if moved.has(name) {
+            "pocket repair"
+          } else if converted.was_filled(name) {
+            "filled from neighbors"
+          } else {
+            award_basis(code, converted.plan.offers)
+          },
+          "{code.customers.size}",
+          describe_counts(code.customers),
+        ])
       }
-    },
-  )
+    }
+  })
 }
 
 fn award_basis(code: Code, offers: Offers) -> Str {
@@ -171,8 +145,8 @@ fn describe_counts(customers: [Placed]) -> Text {
   serving.map(depot => "{depot} {awards.served_count(customers, depot)}").join(" | ")
 }
 
-fn load_list(conversions: [Conversion]) -> Text {
-  spreadsheet(["trade", "depot", "today", "gained", "lost", "after", "capacity"], (edit out) => {
+fn load_list(conversions: [Conversion]) -> Report {
+  Kind.loads.write((edit out) => {
     for converted in conversions {
       for balance in summary.balances(converted) {
         out.write_row([

@@ -1,4 +1,5 @@
 // Compares all that's written with a slow model, on small random companies.
+import csv
 import ./companies { Company, company_with_gaps, company_with_overrides, random_company }
 import ./conversion { Inputs }
 import ./input_files { InputRows }
@@ -131,6 +132,12 @@ const kinds_with_overrides: [Str] = [
 test "with overrides, they match the model too" {
   set_time_limit(120s)
   _ = check_companies(company_with_overrides, kinds_with_overrides)
+}
+
+test "a run with gaps writes each kind of report, with the header that a later run looks for" {
+  files = every_report(convert_all(company_with_gaps(1).inputs()))
+  expect files.map(file => file.name) == Kind.all.map(kind => kind.file_name())
+  for at, kind in Kind.all { expect "{files[at].text.cut('\n').0}\n" == kind.header() }
 }
 
 fn reports_for(company: Company, trade: Trade) -> List<Report> {

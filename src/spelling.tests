@@ -2,7 +2,8 @@
 import random
 import ./conversion
 import ./input_files { InputRows }
-import ./reports { Report }
+import ./report_kinds { Report }
+import ./reports
 import ./samples { box, feature }
 import ./trades { Trade }
 
