@@ -39,6 +39,12 @@ Options is cli.Cli {
   overrides as "--overrides PATH"
 }
 
+fn Options.input_files(self) -> List<cli.File> {
+  var files: List<cli.File> = [@shapes, @depots, @customers, @neighbors]
+  if @overrides is some(file) { files.push(file) }
+  files
+}
+
 // Any whole number from 0 up. No list is longer than the largest Size, so a larger limit is the
 // same.
 data Limit { count: Size }
@@ -96,23 +102,22 @@ fn read_inputs(options: Options) -> Inputs {
 // Saving replaces the whole folder, so it may hold nothing but an earlier run's reports, and may
 // have no access list.
 fn check_replaceable(options: Options) {
-  for input in [options.shapes, options.depots, options.customers, options.neighbors] {
-    check_outside(input, options.out)
+  folder = options.out
+  inputs = options.input_files()
+  for at, input in inputs {
+    invariant every earlier in inputs[..at] { is_found_outside(earlier, folder.path()) }
+
+    if io.is_within(input.path(), folder.path()) { fail holds(folder, input.text()) }
   }
 
-  if options.overrides is some(input) { check_outside(input, options.out) }
-  if output.find_stranger(options.out.path()) is some(name) { fail holds(options.out, name) }
-  if output.has_access_list(options.out.path()) {
+  if output.find_stranger(folder.path()) is some(name) { fail holds(folder, name) }
+  if output.has_access_list(folder.path()) {
     fail Failure {
       trouble: :bad_path,
-      message: "{options.out.text()} has an access list, which saving would drop, so give --out a "
+      message: "{folder.text()} has an access list, which saving would drop, so give --out a "
         + "new folder inside one that has that list and no default list",
     }
   }
-}
-
-fn check_outside(input: cli.File, folder: cli.File) {
-  if io.is_within(input.path(), folder.path()) { fail holds(folder, input.text()) }
 }
 
 spec fn is_found_outside(input: cli.File, folder: Path) -> Bool {
