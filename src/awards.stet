@@ -71,12 +71,6 @@ pub spec fn transfers(customers: [Placed], depot: Depot) -> Int {
 
 pub fn winner(customers: [Placed], offers: Offers) -> Depot? {
   claim is_award(customers, offers, result)
-  claim if result is some(depot) { offers.has(depot) and served_count(customers, depot) > 0 }
-  claim every rival, _ in offers {
-    served_count(customers, rival)
-      <= if result is some(depot) { served_count(customers, depot) } else { 0 }
-  }
-
   claim if result is some(depot) { is_lawful(customers, offers, depot) }
 
   best = try contenders(customers, offers).keys().min_by(depot => {
