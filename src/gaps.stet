@@ -62,8 +62,9 @@ pub spec fn fills_only_small_gaps(
   }
 }
 
-// Filled codes can't just lean on each other. Whatever has all of the awarded codes, and spreads
-// from each to its neighbors with the same depot, has all of the filled codes too.
+// Filled codes can't just lean on each other. Take the codes that had a depot before filling, by an
+// award or an override. Spreading from each to its neighbors with the same depot reaches all of the
+// filled codes too.
 pub spec fn starts_no_island(before: Plan, after: Plan, neighbors: Neighbors) -> Bool {
   every reached: Set<PostalCode> {
     if has_all_held(reached, before) and follows_territories(reached, after, neighbors) {

@@ -189,6 +189,21 @@ pub spec fn is_sound(
     }
 }
 
+// The pocket touches the depot's main territory, which is those of its codes that aren't isolated.
+spec fn touches_main(
+  pocket: Piece,
+  depot: Depot,
+  current: Plan,
+  neighbors: Neighbors,
+  isolated: Set<PostalCode>,
+) -> Bool {
+  any code in pocket.codes {
+    any next in neighbors.touching(code) {
+      not isolated.has(next) and not pocket.codes.has(next) and current.depot_of(next) == depot
+    }
+  }
+}
+
 // No depot whose main territory touches the pocket may take it, is within the limit and has room.
 spec fn is_stuck(
   pocket: Piece,

@@ -105,24 +105,25 @@ spec fn is_stuck_but_for(
   }
 }
 
+// `unfilled` is the plan before the first round, and `before` is the plan before this one.
 proof fn round_starts_no_island(
   filled: [PostalCode],
   fillable: Map<PostalCode, Size>,
-  awarded: Plan,
+  unfilled: Plan,
   before: Plan,
   after: Plan,
   neighbors: Neighbors,
 ) {
-  require starts_no_island(awarded, before, neighbors)
+  require starts_no_island(unfilled, before, neighbors)
   require is_round(filled, fillable, before, after, neighbors)
-  claim starts_no_island(awarded, after, neighbors)
+  claim starts_no_island(unfilled, after, neighbors)
 
   prove every name: PostalCode {
     every next in neighbors.touching(name) { neighbors.touching(next).has(name) }
   }
 
   prove every reached: Set<PostalCode> {
-    if has_all_held(reached, awarded) and follows_territories(reached, after, neighbors) {
+    if has_all_held(reached, unfilled) and follows_territories(reached, after, neighbors) {
       has_all_held(reached, after)
     }
   } by {

@@ -8,21 +8,6 @@ spec fn are_rulings_on(rulings: [Ruling], pockets: [Piece]) -> Bool {
   }
 }
 
-// The pocket touches one of the depot's codes that isn't isolated.
-spec fn touches_main(
-  pocket: Piece,
-  depot: Depot,
-  current: Plan,
-  neighbors: Neighbors,
-  isolated: Set<PostalCode>,
-) -> Bool {
-  any code in pocket.codes {
-    any next in neighbors.touching(code) {
-      not isolated.has(next) and not pocket.codes.has(next) and current.depot_of(next) == depot
-    }
-  }
-}
-
 // The pocket is no longer isolated, and nor are the taker's codes that it leads to. The rest are.
 spec fn is_joined(
   pocket: Piece,
