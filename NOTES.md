@@ -80,8 +80,8 @@ These are the ones that neither SPEC.md nor README.md gives.
 - An override that names a closing depot is skipped, since that depot offers no trade. A skipped
   override doesn't keep its code's pocket from moving.
 - An overridden code counts in its new depot's load, so it uses and frees room for filling and
-  repairs. It counts toward which piece is the main territory too, and it can cut a territory in two.
-  So an override can make a pocket of other codes, which may then move.
+  repairs. It counts toward which piece is the main territory too, and it can cut a territory in
+  two. So an override can make a pocket of other codes, which may then move.
 
 ### Gaps
 - Filling goes on until a round fills nothing. A round tries each empty code that touched a depot's

@@ -1,13 +1,68 @@
 # postalize
 
-Converts overlapping, hand-drawn service areas into whole postal codes with one depot each, for
-plumbing, heating and electrical work. It lists every customer who changes hands or isn't covered.
+Dispatchers at a home repair company drew each depot's territory on a map, separately for plumbing,
+heating and electrical work. The shapes overlap and cut across postal codes, but the company's new
+software can only assign whole codes.
+
+postalize is a command that converts the drawing. It finds who serves each customer today, and gives
+each code to one depot in each trade. It writes the tables to import into the new software, and it
+lists every customer who changes hands or isn't covered.
+
+## Try it
+The folder example/ has a small company with two depots and four postal codes. From the top of this
+project, build the program and run it on that company:
 
     stet build -o tmp/postalize
     tmp/postalize --shapes example/shapes.geojson --depots example/depots.csv \
       --customers example/customers.csv --neighbors example/neighbors.csv --out tmp/result
 
+It saves its reports in tmp/result, and then prints a warning and an overview:
+
+    postalize: warning: East has a shape for heating, but doesn't offer it
+                           plumbing  heating  electrical
+    codes assigned                3        2           2
+    pockets repaired              1        0           0
+    pockets left                  0        0           0
+    customers kept                6        1           1
+    customers settled             1        0           0
+    customers transferred         2        0           0
+    customers gained              1        0           0
+    customers lost                0        1           0
+    customers outside             1        0           0
+    contract exceptions           1        1           0
+
+The tables to import are plumbing.csv, heating.csv and electrical.csv. This is plumbing.csv:
+
+    postal_code,depot
+    02145,East
+    02451,West
+    02472,East
+
+### Read these before you import
+A run succeeds even if it leaves customers without a depot, so look at what it found.
+
+1. **Read the warnings.** They name each code that isn't in the list of neighbors, each override
+   that was skipped, each depot that's over its capacity, and each shape for a trade that its depot
+   doesn't offer. They go to standard error, and aren't saved.
+2. **Read exceptions.csv,** which names each customer under contract who will have no depot. The
+   example has two:
+
+       trade,customer,postal_code,served_today_by,cause
+       plumbing,Kim,01906,,is outside every shape
+       heating,Jones,02145,East,today's depot doesn't offer the trade
+
+3. **Read changes.csv,** which names everyone who changes hands or isn't covered, with or without a
+   contract. In the example, Haddad and Ito go from West to East.
+4. **Read loads.csv,** to see whether each depot can take the customers that it ends up with.
+
+If a code's depot surprises you, codes.csv and pockets.csv say why it's there. In the example, West
+won 02145, but that code touches none of West's others, so it went to East. To set a code's depot by
+hand, run again with `--overrides`. To give depots to the codes that got none, use `--fill-gaps`.
+
 ## What it reads
+Each option below names a file. The shapes are GeoJSON, and the others are CSV with a header row. No
+option may be given twice, even with the same value.
+
 | Option | Contents |
 |-|-|
 | `--shapes` | GeoJSON polygons, each with the properties `depot` and `trade`. |
@@ -16,34 +71,9 @@ plumbing, heating and electrical work. It lists every customer who changes hands
 | `--neighbors` | `postal_code,neighbor`, with a row for each pair of codes that touch, in either order. A code that touches nothing is listed with a blank neighbor, as in `02554,`. |
 | `--overrides` | Optional: `trade,postal_code,depot`, with a row for each code whose depot is set by hand in a trade. A blank cell, an unknown trade or depot, or a code that's listed twice for one trade is a mistake. Keep it outside the `--out` folder. |
 
-No option may be given twice, even with the same value.
-
 The list of neighbors is also the list of real codes: a code is real if it's in either column. Any
 other gets a warning, and no row in the assignment tables, codes.csv or pockets.csv. Its customers
 will have no depot, and those under contract are exceptions.
-
-### Slips that it refuses, and those that it can't see
-#### Stray quotes
-A quoted cell may span lines, so two ditto marks (`"`) can swallow a row. In every
-CSV file, a row is refused, even the header, if it spans lines and its cells together hold the
-file's separator at least as many times as it appears between the header's cells.
-- That can refuse a true note, such as one of two lines with six commas in a file of seven columns.
-  Put it on one line, or take out some commas.
-- It can miss a row that's short of cells, or that a short row runs into. It can also miss rows that
-  stray quotes join to the header, if that makes the header wider and leaves no row below it.
-
-#### Circles
-A pin in the drawing is skipped, unless it has a `radius` property that isn't null.
-That's how map editors save a circle, so it's refused: draw it as a polygon.
-- A circle that's saved any other way, as with `Radius` or `radius_m`, or with its radius outside
-  `properties`, is still skipped with no warning. Its depot has too few customers in loads.csv.
-
-#### Several neighbors in a row
-The list of neighbors is refused if it has a numbered column such as
-`neighbor2`, `Neighbor 2` or `neighbor_2`, or a code with a comma, semicolon, bar or slash, such as
-`02, 03` or `N/A`.
-- Neighbors under any other heading, such as `neighbor_b` or `neighbour2`, are still ignored.
-- Codes may have spaces and hyphens, so `02 03` and `02-03` each pass as one real code. So does `NA`.
 
 ## What it does, for each trade
 1. A customer is served today by every depot whose shape covers them.
@@ -87,25 +117,17 @@ It exits with 0 once the reports are saved, even if they have exceptions. It exi
 mistake in an input, 2 for a wrong option or path, and 3 if the reports couldn't be saved. If
 they were saved but the overview couldn't be printed, it exits with 101, or 141 for a closed pipe.
 
-### Keeping the reports private
-`chmod 700` on the `--out` folder is kept from run to run. A Linux access list (`setfacl`) wouldn't
-be, so a folder that has one, even just a default list, is refused with exit code 2 and left as it
-was. To let in a colleague, put the list on a folder above, and use `--out private/reports`:
-
-    mkdir private
-    setfacl -bk private           # removes any lists that it inherited
-    chmod 700 private
-    setfacl -m u:1234:rx private
-
-**If the parent of `--out` has a default list, a run gives that list to the reports,** even if the
-folder had none, and so can let in the people that it names. The next run then refuses the folder.
-To stay private, use a parent with no default list, as above. Other kinds of access list, such as
-those of macOS and NFSv4, aren't seen and may be dropped, so keep them on a folder above too.
-
 ## What's proved, and what's tested
-These are proved of each trade's conversion, for any inputs once they've been read.
+What's proved holds for every input, and what's tested holds for the inputs that were tried. In
+short, it's proved that a code has at most one depot in a trade, that this depot offers the trade,
+and that a real code whose customers all belong to one depot stays with it. It's also proved that
+every customer under contract is covered or is an exception. Reading the files, choosing among a
+gap's or a pocket's neighbors, and writing and saving the reports are only tested.
 
-Customers:
+### What's proved
+The following is proved of each trade's conversion, for any inputs once they've been read.
+
+These are about customers:
 - Every customer in the trade takes part. They're served today by just the depots whose shapes for
   that trade cover them, counting edges and leaving out holes.
 - Every customer under contract has a depot through a real code or is an exception, and nobody else
@@ -114,7 +136,7 @@ Customers:
 - Every customer is in the list of changes, unless just one depot serves them today and keeps them.
   Each is called gained, lost, transferred, settled or outside as the table above says.
 
-Codes:
+These are about codes:
 - A code has at most one depot for a trade, and that depot offers the trade. A code that isn't in
   the list of neighbors has none.
 - Each real code starts with the depot that step 2 gives it, including ties and codes with no
@@ -122,13 +144,13 @@ Codes:
 - If a real code's served customers all belong to a depot that offers the trade, it ends up with a
   depot that they all belong to, so none of them is transferred.
 
-Overrides, once the trade has been handed its own:
+These are about overrides, once the trade has been handed its own:
 - An override's code ends up with its depot, unless one of step 3's reasons applies. Then the
   override is skipped, and the list of warnings has an entry for it, with the first such reason.
 - Step 3 changes no other code, though the filling and repairs that follow may then go differently.
 - No other trade's overrides change anything in the conversion.
 
-Gaps, as they stand when filling ends and before any repair:
+These are about gaps, as they stand when filling ends and before any repair:
 - Filling gives a depot only to a code that had none, in a gap of at most N codes. Without
   `--fill-gaps`, nothing is filled.
 - A filled code is joined, through its depot's own codes, to one that the depot got in step 2 or 3.
@@ -138,7 +160,7 @@ Gaps, as they stand when filling ends and before any repair:
 - In a gap of at most N codes, no code is left empty beside a depot that has room for it. If a
   repair frees room afterward, the code still stays empty.
 
-Pockets:
+These are about pockets:
 - Each pocket that's listed is a whole connected group of one depot's codes, and its codes end up
   where the list says. Its depot keeps another group with at least as many customers.
 - The repairs change no code outside the pockets that are listed as moved.
@@ -156,12 +178,13 @@ checks see is only tested, and a file or a list that's put there between the che
 isn't noticed. A run that exits with 1 or 2 never began to save, so it leaves the earlier reports as
 they were.
 
+### What's only tested
 The proofs start after the files are read and stop before the rows are written, and they say nothing
 of a run that panics or never ends. So they don't cover a customer or an override that's never read.
 These are only tested:
 - **Reading the files,** and so each depot's offers, the shapes' corners, which codes are real,
   which touch and which spellings are one code, on examples and on disguised and damaged input.
-- **Refusing the slips above,** on 5,000 random tables with stray quotes, on each kind of shape, and
+- **Refusing the slips below,** on 5,000 random tables with stray quotes, on each kind of shape, and
   on random maps in several layouts.
 - **Reading the overrides, and handing each trade its own,** on examples and on damaged input.
 - **Reading `--fill-gaps` and `--max-transfers`,** the latter's default of 10, and that no option
@@ -178,5 +201,56 @@ These are only tested:
 - **Saving,** under crashes, disk failures and simultaneous runs, and **seeing an access list,** on
   a real Linux disk.
 
+## Slips that it refuses, and those that it can't see
+
+### Stray quotes
+A quoted cell may span lines, so two ditto marks (`"`) can swallow a row. In every CSV file, a row
+is refused, even the header, if it spans lines and its cells together hold the file's separator at
+least as many times as it appears between the header's cells.
+- That can refuse a true note, such as one of two lines with six commas in a file of seven columns.
+  Put it on one line, or take out some commas.
+- It can miss a row that's short of cells, or that a short row runs into. It can also miss rows that
+  stray quotes join to the header, if that makes the header wider and leaves no row below it.
+
+### Circles
+A pin in the drawing is skipped, unless it has a `radius` property that isn't null. That's how map
+editors save a circle, so it's refused: draw it as a polygon.
+- A circle that's saved any other way, as with `Radius` or `radius_m`, or with its radius outside
+  `properties`, is still skipped with no warning. Its depot has too few customers in loads.csv.
+
+### Several neighbors in a row
+The list of neighbors is refused if it has a numbered column such as `neighbor2`, `Neighbor 2` or
+`neighbor_2`, or a code with a comma, semicolon, bar or slash, such as `02, 03` or `N/A`.
+- Neighbors under any other heading, such as `neighbor_b` or `neighbour2`, are still ignored.
+- Codes may have spaces and hyphens, so `02 03` and `02-03` each pass as one real code. So does `NA`.
+
+## Keeping the reports private
+`chmod 700` on the `--out` folder is kept from run to run. A Linux access list (`setfacl`) wouldn't
+be, so a folder that has one, even just a default list, is refused with exit code 2 and left as it
+was. To let in a colleague, put the list on a folder above, and use `--out private/reports`:
+
+    mkdir private
+    setfacl -bk private           # removes any lists that it inherited
+    chmod 700 private
+    setfacl -m u:1234:rx private
+
+**If the parent of `--out` has a default list, a run gives that list to the reports,** even if the
+folder had none, and so can let in the people that it names. The next run then refuses the folder.
+To stay private, use a parent with no default list, as above. Other kinds of access list, such as
+those of macOS and NFSv4, aren't seen and may be dropped, so keep them on a folder above too.
+
+## Speed
 Two million customer rows in 40,000 codes took 12 seconds and 1.2 GB. Filling added under half a
 second, even when nearly every code was in a gap, and 120,000 overrides added nothing measurable.
+
+## Working on it
+src/main.stet reads the files and saves the reports, and `convert` in src/conversion.stet takes one
+trade through the five steps above. Claims are at the top of the functions that they're about, and
+the longer proofs are in src/proofs/.
+
+Each module's tests are beside it. Those in src/command/ run the whole command on a simulated
+machine, with a file for each subject and their maps in maps.tests. The scripts in test/ run the
+built program. A change has to pass both of these:
+
+    stet prove --thorough
+    stet test --thorough --scripts
